@@ -1,0 +1,93 @@
+// One stop on the road: who is there, what lies about, and what stands in the way.
+import ./things { Item, Thing }
+
+// Nobody gets through a place unless the thing that it needs is there, on the ground or in hand.
+pub table Place | title: Str   | needs: Thing? {
+  meadow        | "Meadow"     | none
+  orchard       | "Orchard"    | none
+  farm          | "Farm"       | none
+  wood          | "Wood"       | none
+  cottage       | "Cottage"    | none
+  crossroads    | "Crossroads" | none
+  river         | "River"      | some(:stone)
+  cave          | "Cave"       | some(:candle)
+  briars        | "Briars"     | some(:goat)
+  gate          | "Gate"       | some(:key)
+  cliff         | "Cliff"      | some(:beanstalk)
+}
+
+pub type Who = bear | crone | crow | fox | giant | heron | owl | troll | witch | wolf
+
+// A guard bars the way until paid, and for good once angry. A sleeper bars it until angered. A
+// coaxer invites travelers off the road, but is too cross to once angry.
+pub type Role = bystander | guard | sleeper | coaxer
+
+// Folk hand over their gift when they get their wish.
+pub data Folk {
+  who: Who,
+  role: Role = :bystander,
+  wish: Thing? = none,
+  gift: Thing? = none,
+  is_angry: Bool = false,
+}
+
+// The angry ask for nothing, and accept nothing.
+pub fn Folk.asks_for(self, thing: Thing) -> Bool { not @is_angry and @wish == some(thing) }
+
+pub fn Folk.is_coaxing(self) -> Bool { @role == :coaxer and not @is_angry }
+
+pub fn Folk.bars_the_way(self) -> Bool {
+  match @role {
+    :guard => @is_angry or @wish is not none
+    :sleeper => not @is_angry
+    :bystander | :coaxer => false
+  }
+}
+
+pub type Fixture = bed | bridge | coop | crock | signpost
+
+pub data Scene {
+  place: Place,
+  // An elder who fails here is turned into this.
+  spell: Thing,
+  folk: Folk,
+  fixture: Fixture? = none,
+  // What falls out of the fixture when it's broken.
+  inside: Thing? = none,
+  is_broken: Bool = false,
+  // The oldest comes first.
+  items: List<Item> = [],
+  // What has been eaten or handed over here.
+  used_up: List<Item> = [],
+}
+
+pub fn Scene.has_whole(self, fixture: Fixture) -> Bool {
+  @fixture == some(fixture) and not @is_broken
+}
+
+// Whether the land itself lets a traveler through. Folk are another matter.
+pub fn Scene.is_passable(self, carried: [Item]) -> Bool {
+  needed = @place.needs else return true
+  @has_whole(:bridge)
+    or @items.any(item => item.thing == needed)
+    or carried.any(item => item.thing == needed)
+}
+
+// The folk here get their wish. Returns what they give for it.
+pub fn Scene.grant_wish(edit self, item: Item) -> Thing? {
+  @used_up.push(item)
+  @folk.wish = none
+  @folk.gift.take()
+}
+
+// Nothing that was done to a scene has come undone: no grudge is forgotten, nothing is mended, and
+// nothing that was handed over, spilled or used up has come back.
+pub spec fn nothing_undone(before: Scene, after: Scene) -> Bool {
+  (not before.folk.is_angry or after.folk.is_angry)
+    and (not before.is_broken or after.is_broken)
+    and (after.folk.wish is none or after.folk.wish == before.folk.wish)
+    and (after.folk.gift is none or after.folk.gift == before.folk.gift)
+    and (after.inside is none or after.inside == before.inside)
+    and before.used_up.size <= after.used_up.size
+    and after.used_up[..before.used_up.size] == before.used_up
+}
