@@ -31,7 +31,7 @@ pub fn Item.can_be_lifted(self) -> Bool { not @thing.is_heavy }
 
 // Takes out one such item, and leaves any others that are just like it.
 pub fn remove_one(edit items: List<Item>, item: Item) {
-  require items.has(item)
+  proved require items.has(item)
   claim is_permutation(items + [item], old items)
 
   _ = items.remove(items.find(item) else panic("the item was required to be there"))

@@ -1,0 +1,110 @@
+// Everything that the youngest ever does. A habit is shown one scene and the basket, and nothing
+// else: not the road ahead, nor what the elders meant by it all.
+import ./scene { Scene, nothing_undone }
+import ./things { Item, plain }
+
+// These are the very words that the page displays.
+pub table Habit | words: Str {
+  gathers       | "Picks up whatever is lying about."
+  swaps         | "Swaps what’s in the basket for the newest thing lying about."
+  nibbles       | "Eats any food that’s lying about."
+  gives         | "Gives folk what they ask for, if it’s in the basket."
+  listens       | "Listens to the angry, and takes what they offer."
+  trusts        | "Goes off with anyone who asks nicely."
+  naps          | "Falls asleep in any bed."
+  believes      | "Follows every signpost."
+}
+
+pub data Act {
+  habit: Habit,
+  // What went into the basket.
+  gained: List<Item> = [],
+  // What was put down, handed over or eaten.
+  lost: List<Item> = [],
+}
+
+// Whether the youngest goes no further after this.
+pub fn Act.is_fatal(self) -> Bool {
+  match @habit {
+    :trusts | :naps | :believes => true
+    :nibbles => @lost.any(item => item.thing == :apple)
+    :gathers | :swaps | :gives | :listens => false
+  }
+}
+
+// What has to be present for each habit to come into play.
+pub spec fn is_prompted(habit: Habit, scene: Scene, basket: [Item]) -> Bool {
+  match habit {
+    :gathers | :swaps => any item in scene.items { not item.thing.is_heavy }
+    :nibbles => any item in scene.items { item.thing.is_food }
+    :gives =>
+      not scene.folk.is_angry and (any item in basket { scene.folk.wish == some(item.thing) })
+    :listens => scene.folk.is_angry and scene.folk.gift is not none
+    :trusts => scene.folk.role == :coaxer and not scene.folk.is_angry
+    :naps => scene.fixture == some(:bed) and not scene.is_broken
+    :believes => scene.fixture == some(:signpost) and not scene.is_broken
+  }
+}
+
+// Follows one habit, if the scene gives it the chance.
+pub fn follow(habit: Habit, edit scene: Scene, edit basket: List<Item>) -> Act? {
+  claim (result is not none) == is_prompted(habit, old scene, old basket)
+  claim if result is some(act) {
+    act.habit == habit
+  } else {
+    scene == old scene and basket == old basket
+  }
+
+  claim nothing_undone(old scene, scene)
+
+  match habit {
+    :gathers => gather(edit scene, edit basket)
+    :swaps => swap(edit scene, edit basket)
+    :nibbles => nibble(edit scene)
+    :gives => give(edit scene, edit basket)
+    :listens => listen(edit scene, edit basket)
+    :trusts => if scene.folk.is_coaxing() { Act { habit } } else { none }
+    :naps => if scene.has_whole(:bed) { Act { habit } } else { none }
+    :believes => if scene.has_whole(:signpost) { Act { habit } } else { none }
+  }
+}
+
+fn gather(edit scene: Scene, edit basket: List<Item>) -> Act? {
+  found = scene.items.filter(item => item.can_be_lifted())
+  if found.is_empty() { return none }
+  scene.items.retain(item => not item.can_be_lifted())
+  basket.extend(found)
+  Act { habit: :gathers, gained: found }
+}
+
+fn swap(edit scene: Scene, edit basket: List<Item>) -> Act? {
+  newest = scene.items.remove(try scene.items.find_last_where(item => item.can_be_lifted()))
+  put_down = replace(edit basket, [newest])
+  scene.items.extend(put_down)
+  Act { habit: :swaps, gained: [newest], lost: put_down }
+}
+
+fn nibble(edit scene: Scene) -> Act? {
+  food = scene.items.filter(item => item.thing.is_food)
+  if food.is_empty() { return none }
+  scene.items.retain(item => not item.thing.is_food)
+  scene.used_up.extend(food)
+  Act { habit: :nibbles, lost: food }
+}
+
+// If two things in the basket would do, the one that went in first is given.
+fn give(edit scene: Scene, edit basket: List<Item>) -> Act? {
+  given = basket.remove(try basket.find_where(item => scene.folk.asks_for(item.thing)))
+  var act = Act { habit: :gives, lost: [given] }
+  if scene.grant_wish(given) is some(gift) { act.gained.push(plain(gift)) }
+  basket.extend(act.gained)
+  act
+}
+
+// The angry stay angry, but part with their gift to spite the elders.
+fn listen(edit scene: Scene, edit basket: List<Item>) -> Act? {
+  if not scene.folk.is_angry { return none }
+  gift = plain(try scene.folk.gift.take())
+  basket.push(gift)
+  Act { habit: :listens, gained: [gift] }
+}
