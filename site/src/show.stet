@@ -1,0 +1,137 @@
+// The state of the performance. Only the elders' moves are stored, and the road and the youngest's
+// walk are worked out from them, so what's shown can't drift from the rules.
+import ./rules/elders { Move }
+import ./rules/scene { Scene }
+import ./rules/tales { tales }
+import ./rules/things { Item, plain }
+import ./rules/youngest { Beat }
+import ./words/story
+
+pub type Phase = prologue | choosing | enchanted | watching(beat: Int) | curtain
+
+// The stops are numbered from 0. Home comes before them, and the prize comes after.
+pub const home = -1
+
+pub var tale_index = 0
+pub var moves: List<Move> = []
+pub var phase = Phase.prologue
+pub var is_paused = false
+
+// A stop that the player has turned the tree to, away from the action.
+var peek: Int? = none
+
+pub live tale = tales[@tale_index]
+pub live telling = @tale.after(@moves) else panic("only allowed moves are stored")
+pub live journey = @tale.journey(@telling)
+
+pub live before_last_move =
+  @tale.after(@moves[..max(@moves.size - 1, 0)]) else panic("only allowed moves are stored")
+
+// As much of the youngest's walk as has been played.
+pub live beats: List<Beat> = match @phase {
+  :watching(beat) => @journey.beats[..beat + 1]
+  :curtain => @journey.beats
+  else => []
+}
+
+pub live road = road_after(@telling.road, @beats)
+
+pub live basket: List<Item> = if @beats.last() is some(beat) {
+  beat.basket
+} else {
+  @tale.basket.map(plain)
+}
+
+pub live action_at = match @phase {
+  :prologue => home
+  :choosing => @telling.at
+  :enchanted => @before_last_move.at
+  :watching(beat) => @journey.beats[beat].at
+  :curtain => if @journey.ending is :stopped(at) { at } else { @road.size }
+}
+
+pub live in_view = @peek else @action_at
+
+// The story so far, a sentence or two at a time.
+pub live lines: List<Text> =
+  [@tale.opening] + story.tell_moves(@tale, @moves) + @beats.map(story.tell_beat)
+
+pub live narration: Text = match @phase {
+  :choosing if @moves.is_empty() or @moves.last() is some(:blunder(_)) =>
+    "{@telling.elder?.title else ""} set out, and came to {story.place_name(@road[0])}."
+  :curtain if @journey.ending is not :stopped(_) => story.tell_ending(@tale, @journey.ending)
+  else => @lines[@lines.size - 1]
+}
+
+fn road_after(left_behind: [Scene], played: [Beat]) -> List<Scene> {
+  var scenes: List<Scene> = left_behind
+  for beat in played { scenes[beat.at] = beat.scene }
+  scenes
+}
+
+fn enter(next: Phase) {
+  @phase = next
+  @peek = none
+}
+
+pub fn open_tale(index: Int) {
+  enter(:prologue)
+  @moves = []
+  @tale_index = index
+}
+
+// Sends out whoever is next.
+pub fn send_out() {
+  if @phase is not (:prologue | :enchanted) { return }
+  @is_paused = false
+  enter(if @telling.elder is none { :watching(0) } else { :choosing })
+}
+
+pub fn play(move: Move) {
+  if @phase != :choosing or not @telling.allows(move) { return }
+  @moves.push(move)
+  enter(if move is :blunder(_) { :enchanted } else { :choosing })
+}
+
+pub fn take_back() {
+  if @moves.is_empty() { return }
+  enter(:choosing)
+  _ = @moves.pop()
+}
+
+// Goes back to where an elder sets out, keeping this many failures.
+pub fn retell(failures_kept: Int) {
+  enter(:choosing)
+  while @moves.count(move => move is :blunder(_)) > failures_kept
+      or @moves.last() is some(:walk_on | :pocket(_)) {
+    _ = @moves.pop()
+  }
+}
+
+pub fn look_at(stop: Int) {
+  @peek = if stop == @action_at { none } else { some(stop) }
+  if @peek is not none { @is_paused = true }
+}
+
+pub fn toggle_pause() {
+  @is_paused = not @is_paused
+  @peek = none
+}
+
+pub fn next_beat() {
+  :watching(beat) = @phase else return
+  if beat + 1 < @journey.beats.size { enter(:watching(beat + 1)) } else { skip_to_end() }
+}
+
+pub fn skip_to_end() {
+  if @phase is :watching(_) { enter(:curtain) }
+}
+
+task walk_the_youngest {
+  run while @phase is :watching(_) and not @is_paused
+  restart on @phase
+
+  // Longer lines get more time to be read.
+  await sleep(1200ms + 22ms * @narration.size)
+  next_beat()
+}

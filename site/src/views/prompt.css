@@ -1,0 +1,32 @@
+.prompt { display: flex; flex-direction: column; gap: 0.55rem; padding: 0.8rem 1rem 1rem; outline: none; }
+header { display: flex; align-items: center; justify-content: space-between; gap: 0.5rem; }
+h2 { margin: 0; font-size: 1.3rem; line-height: 1.2; }
+p { margin: 0; line-height: 1.4; }
+button { font-size: 1rem; }
+
+.errands, .buttons { display: flex; flex-wrap: wrap; gap: 0.4rem; }
+.errands { flex-direction: row-reverse; }
+.errands .primary { order: -1; }
+.errands button, .buttons button { flex: 1 1 auto; }
+.buttons, .prompt > .primary { margin-top: auto; }
+.dead-end { order: -1; flex: 1 1 100%; color: var(--faded-ink); font-style: italic; }
+
+.failures { display: grid; gap: 0.3rem; }
+.failure {
+  display: grid;
+  grid-template-columns: 4.3rem 1fr;
+  justify-items: start;
+  height: auto;
+  padding: 0.3rem 0.6rem;
+  border-color: var(--paper-edge);
+  background: var(--bright-paper);
+  font-weight: 400;
+  text-align: left;
+  white-space: normal;
+}
+.failure:hover { border-color: var(--red); background: #fff; }
+.failure b { color: var(--red); font-size: 0.72rem; letter-spacing: 0.08em; text-transform: uppercase; }
+
+.walk { display: grid; gap: 0.25rem; margin: 0; padding: 0; color: var(--faded-ink); line-height: 1.3; list-style: none; }
+.walk li { margin: 0; }
+.walk li:last-child { color: var(--ink); font-weight: 700; }

@@ -1,0 +1,132 @@
+// The prompter's card, which always holds whatever the player can do next.
+import ../rules/elders { Move }
+import ../rules/tales { tales }
+import ../show
+import ../words/names { a, an_item, capital, listed }
+import ../words/story
+
+pub view Prompt() {
+  // When a pressed button goes away, the focus falls back on this card.
+  <section class="prompt paper" aria-label="What happens next" tabindex="-1">
+    match show.phase {
+      :prologue => <Prologue/>
+      :choosing => <Choices/>
+      :enchanted => <Enchanted/>
+      :watching(_) => <Watching/>
+      :curtain => <Curtain/>
+    }
+  </section>
+}
+
+view Prologue() {
+  <h2>"The first two always fail"</h2>
+  <p>
+    "That’s your job. Walk Agnes and then Bruno down the road, and choose where and how each comes to grief. "
+    "Leave just the right mess, and Pip will blunder through it to {show.tale.prize.noun} and rescue you both."
+  </p>
+  <button class="primary" on.click={show.send_out()}>"Send Agnes out"</button>
+}
+
+view Choices() {
+  elder = show.telling.elder else return
+  scene = show.telling.road[show.telling.at]
+  moves = show.telling.moves()
+
+  <header>
+    <h2>"{elder.title} at {story.place_name(scene)}"</h2>
+    <TakeBack/>
+  </header>
+  <div class="errands">
+    for move in moves.filter(move => move is :pocket(_)) key story.command(move, scene) {
+      <button on.click={show.play(move)}>{story.command(move, scene)}</button>
+    }
+    if moves.has(:walk_on) {
+      <button class="primary" on.click={show.play(:walk_on)}>"Walk on"</button>
+    } else if show.telling.at + 1 == show.road.size {
+      <p class="dead-end">"This is the last stop, and no elder ever gets the prize."</p>
+    } else if scene.place.needs is some(needed) {
+      <p class="dead-end">"{elder.title} can’t go on without {a(needed)}."</p>
+    }
+  </div>
+  <h3 class="eyebrow">"Fail here, and become {a(scene.spell)}"</h3>
+  <div class="failures">
+    for move in moves.filter(move => move is :blunder(_)) key story.command(move, scene) {
+      <button class="failure" aria-label={story.command(move, scene)} on.click={show.play(move)}>
+        <b>{kind_of(move)}</b>
+        <span>{story.command(move, scene)}</span>
+      </button>
+    }
+  </div>
+}
+
+table kind_of(move: Move) -> Str {
+  :blunder(:offend)   => "Offend"
+  :blunder(:spend(_)) => "Spend"
+  :blunder(:smash)    => "Break"
+  :blunder(:drop(_))  => "Drop"
+  else                => ""
+}
+
+view TakeBack() {
+  <button class="ghost small" disabled={show.moves.is_empty()} on.click={show.take_back()}>
+    "Undo"
+  </button>
+}
+
+view Enchanted() {
+  elder = show.before_last_move.elder else return
+
+  <header>
+    <h2>"{elder.title} is {a(show.road[show.action_at].spell)}"</h2>
+    <TakeBack/>
+  </header>
+  if show.telling.elder is some(next) {
+    <p>"One down. {next.title} will find the road just as {elder.title} left it."</p>
+    <button class="primary" autofocus on.click={show.send_out()}>"Send {next.title} out"</button>
+  } else {
+    <p>"You’ve both done your worst. Now Pip sets out alone, and all you can do is watch."</p>
+    <button class="primary" autofocus on.click={show.send_out()}>"Send Pip out"</button>
+  }
+}
+
+view Watching() {
+  <h2>"Pip walks alone"</h2>
+  <ol class="walk" aria-label="Pip’s latest steps">
+    for i in max(show.lines.size - min(show.beats.size, 4), 0)..show.lines.size {
+      <li>{show.lines[i]}</li>
+    }
+  </ol>
+  <div class="buttons">
+    <button autofocus on.click={show.toggle_pause()}>
+      if show.is_paused { "Play" } else { "Pause" }
+    </button>
+    <button on.click={show.next_beat()}>"Next"</button>
+    <button on.click={show.skip_to_end()}>"Skip to the end"</button>
+  </div>
+}
+
+view Curtain() {
+  ending = show.journey.ending
+
+  <h2>
+    match ending {
+      :all_home => "Happily ever after"
+      :prize_without(_) => "A prize, at a price"
+      :stopped(_) => "That’s not how the story goes"
+    }
+  </h2>
+  if ending == :all_home {
+    <p>"Two perfect failures. Pip has no idea, and will get all the credit."</p>
+  } else {
+    <p>{story.tell_ending(show.tale, ending)}</p>
+  }
+  <div class="buttons">
+    if ending == :all_home and show.tale_index + 1 < tales.size {
+      <button class="primary" on.click={show.open_tale(show.tale_index + 1)}>"Next tale"</button>
+    }
+    <button class.primary={ending != :all_home} on.click={show.retell(0)}>"Tell it again"</button>
+    if ending != :all_home {
+      <button on.click={show.retell(1)}>"Retry only Bruno"</button>
+    }
+  </div>
+}
