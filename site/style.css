@@ -1,4 +1,5 @@
 @import "stet/look";
+@import "./looks.css";
 
 @palette { color: #a8322d; gray: warm }
 
@@ -19,8 +20,10 @@
   --night: #1c2a33;
 }
 
+html { background: radial-gradient(ellipse at 35% 25%, #34505a, var(--night) 75%) fixed var(--night); }
+
 body {
-  background: radial-gradient(ellipse at 35% 25%, #34505a, var(--night) 75%) fixed var(--night);
+  background: none;
   color: var(--ink);
 }
 

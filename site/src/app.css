@@ -4,6 +4,7 @@ main {
   gap: 0.8rem 1rem;
   max-width: max(76rem, 152vh);
   margin: 0 auto;
+  background: none;
   padding: 0.6rem 1rem 1rem;
 }
 

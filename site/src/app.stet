@@ -1,4 +1,5 @@
 import ./show
+import ./stage/theater { Theater }
 import ./views/habits { Habits }
 import ./views/prompt { Prompt }
 import ./views/road { Road }
@@ -10,6 +11,7 @@ view Page() {
       <p class="tale-title">"Tale {show.tale_index + 1}: {show.tale.title}"</p>
     </header>
     <div class="playhouse">
+      <Theater/>
       <p class="narration paper" role="status">{show.narration}</p>
     </div>
     <div class="cards">

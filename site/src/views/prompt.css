@@ -18,7 +18,7 @@ button { font-size: 1rem; }
   justify-items: start;
   height: auto;
   padding: 0.3rem 0.6rem;
-  border-color: var(--paper-edge);
+  border: 1px solid var(--paper-edge);
   background: var(--bright-paper);
   font-weight: 400;
   text-align: left;

@@ -1,0 +1,44 @@
+import test_tabs { BrowserTab, css, open_tab, wait }
+import ../playing { fail_well, narration, press }
+
+with test_tabs
+
+fn turn(tab: BrowserTab) -> Text { tab.attribute(css(".tree"), "style") else "" }
+
+test "the tree turns a third of the way round for each stop" {
+  tab = open_tab("/")
+  press(tab, ["Send Agnes out"])
+  wait(2s)
+  expect tab.count(css(".side")) == 1 and tab.count(css(".side.look-meadow")) == 1
+  tab.click("Walk on")
+  wait(500ms)
+  expect tab.count(css(".side.look-meadow")) == 1 and tab.count(css(".side.look-wood")) == 1
+  wait(1s)
+  expect tab.count(css(".side")) == 1 and turn(tab).contains("rotateY(-120")
+}
+
+test "looking ahead moves nobody, and the next move turns the tree back" {
+  tab = open_tab("/")
+  press(tab, ["Send Agnes out", "Look at the River"])
+  wait(2s)
+  expect tab.count(css(".side.look-river")) == 1 and tab.is_visible("Agnes at the meadow")
+  tab.click("Drop the cheese")
+  wait(2s)
+  expect tab.count(css(".side.look-meadow")) == 1
+}
+
+test "the tree turns from home to the prize, and no further" {
+  tab = open_tab("/")
+  expect tab.is_disabled("Turn the tree back")
+  for _ in 0..4 { tab.click("Turn the tree on") }
+  wait(3s)
+  expect tab.is_disabled("Turn the tree on") and tab.count(css(".side.look-prize")) == 1
+}
+
+test "looking away from Pip pauses the walk" {
+  tab = open_tab("/")
+  fail_well(tab)
+  press(tab, ["Send Pip out", "Look at the River"])
+  wait(1m)
+  expect narration(tab) == "Pip came to the meadow." and tab.is_visible("Play")
+}
