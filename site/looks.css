@@ -26,3 +26,22 @@
 
 /* A piece of paper that's pasted over another. */
 .art .layer { filter: drop-shadow(0 3px 2px #1c121055); }
+
+.lettering { fill: var(--ink); stroke: none; font-weight: 700; text-anchor: middle; }
+.lettering.pale { fill: var(--bright-paper); }
+
+.token { flex: none; width: 1.6em; height: 1.6em; overflow: visible; stroke-width: 3; }
+
+/* Figures fold up out of the floor, as they would in a pop-up book. */
+.pops-up { animation: pop-up 0.5s ease-out backwards; }
+.pops-up.enchanted { animation-delay: 0.6s; }
+.jolted { animation: jolt 0.12s 4; }
+.cheers { animation: cheer 0.7s ease-in-out 6; }
+
+@keyframes pop-up { from { transform: rotateX(90deg); opacity: 0; } 30% { opacity: 1; } }
+@keyframes jolt { 50% { transform: rotate(-4deg); } }
+@keyframes cheer { 50% { transform: translateY(-3cqw); } }
+
+@media (prefers-reduced-motion: reduce) {
+  .stage * { animation: none !important; transition: none !important; }
+}

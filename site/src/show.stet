@@ -3,7 +3,7 @@
 import ./rules/elders { Move }
 import ./rules/scene { Scene }
 import ./rules/tales { tales }
-import ./rules/things { Item, plain }
+import ./rules/things { Elder, Item, plain }
 import ./rules/youngest { Beat }
 import ./words/story
 
@@ -51,6 +51,25 @@ pub live action_at = match @phase {
 }
 
 pub live in_view = @peek else @action_at
+
+// What the traveler on stage is carrying.
+pub live in_hand: List<Item> = match @phase {
+  :choosing => @telling.pack
+  :watching(_) | :curtain => @basket
+  :prologue | :enchanted => []
+}
+
+pub live elders_at_home: List<Elder> = match (@phase, @telling.elder) {
+  (:prologue, _) => [:agnes, :bruno]
+  (:choosing, some(:agnes)) | (:enchanted, some(:bruno)) => [:bruno]
+  else => []
+}
+
+pub live rescued: List<Elder> = match (@phase, @journey.ending) {
+  (:curtain, :all_home) => [:agnes, :bruno]
+  (:curtain, :prize_without(gone)) => Elder.all.filter(elder => not gone.has(elder))
+  else => []
+}
 
 // The story so far, a sentence or two at a time.
 pub live lines: List<Text> =

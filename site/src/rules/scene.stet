@@ -36,10 +36,12 @@ pub fn Folk.asks_for(self, thing: Thing) -> Bool { not @is_angry and @wish == so
 
 pub fn Folk.is_coaxing(self) -> Bool { @role == :coaxer and not @is_angry }
 
+pub fn Folk.is_asleep(self) -> Bool { @role == :sleeper and not @is_angry }
+
 pub fn Folk.bars_the_way(self) -> Bool {
   match @role {
     :guard => @is_angry or @wish is not none
-    :sleeper => not @is_angry
+    :sleeper => @is_asleep()
     :bystander | :coaxer => false
   }
 }

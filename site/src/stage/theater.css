@@ -12,9 +12,6 @@
 
 .stage > :global(.full), .depth { position: absolute; inset: 0; width: 100%; height: 100%; }
 
-/* Perspective enlarges whatever is near, so this is drawn too large and shrunk, to stay sharp. */
-.lens { position: absolute; width: 150%; height: 150%; scale: 0.66667; transform-origin: 0 0; container-type: inline-size; }
-
 .depth { perspective: 160cqw; perspective-origin: 50% 8cqw; }
 .tree { position: absolute; top: 40.5cqw; left: 50%; transform-style: preserve-3d; }
 .side { position: absolute; transform-style: preserve-3d; }

@@ -4,7 +4,9 @@ import ../art/proscenium { Proscenium, Sky }
 import ../art/shapes { Scissors }
 import ../show
 import ../words/story
-import ./scenes { Home, JourneysEnd, Stop }
+import ./ends { Home, JourneysEnd }
+import ./stop { Stop }
+import ./traveler { Traveler }
 import ./turning
 
 // The sides of the tree that can be seen: one at rest, and two while it turns.
@@ -31,7 +33,8 @@ pub view Theater() {
       aria-label="The paper tree, turned to {describe(show.in_view)}"
     >
       <Sky/>
-      <div class="lens"><div class="depth"><Tree/></div></div>
+      <div class="depth"><Tree/></div>
+      <Traveler/>
       <Proscenium/>
     </div>
     <button
@@ -64,11 +67,11 @@ view Tree() {
 view Side(side: Int) {
   <div class="side look-{look_of(side)}" style.transform="rotateY({side * 120}deg)">
     if side == show.home {
-      <Home/>
+      <Home elders={show.elders_at_home} has_pip={show.beats.is_empty()}/>
     } else if show.road.get(side) is some(scene) {
-      <Stop scene={scene}/>
+      <Stop scene={scene} carried={if side == show.action_at { show.in_hand } else { [] }}/>
     } else {
-      <JourneysEnd/>
+      <JourneysEnd prize={show.tale.prize} elders={show.rescued} has_pip={show.action_at == side}/>
     }
   </div>
 }

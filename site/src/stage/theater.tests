@@ -42,3 +42,31 @@ test "looking away from Pip pauses the walk" {
   wait(1m)
   expect narration(tab) == "Pip came to the meadow." and tab.is_visible("Play")
 }
+
+fn drawn(tab: BrowserTab, selector: Str) -> Int { tab.count(css(".stage {selector}")) }
+
+test "the stage shows what each failure leaves behind" {
+  tab = open_tab("/")
+  tab.click("Send Agnes out")
+  wait(2s)
+  expect drawn(tab, "[data-traveler=Agnes]") == 1 and drawn(tab, "[data-item]") == 0
+  expect drawn(tab, "[data-fixture='whole crock']") == 1
+    and drawn(tab, "[data-folk='calm crow']") == 1
+  press(tab, ["Knock over the crock", "Send Bruno out", "Mock the crow’s singing"])
+  expect drawn(tab, "[data-fixture='broken crock']") == 1
+    and drawn(tab, "[data-folk='angry crow']") == 1
+  expect drawn(tab, "[data-item=loaf]") == 1 and drawn(tab, "[data-item=goose]") == 2
+  expect tab.texts(css(".enchanted text")) == ["Agnes", "Bruno"]
+}
+
+test "home empties as the three set out, and they all meet at the prize" {
+  tab = open_tab("/")
+  expect drawn(tab, "[data-sibling]") == 3
+  fail_well(tab)
+  for _ in 0..3 { tab.click("Turn the tree back") }
+  wait(3s)
+  expect drawn(tab, "[data-sibling]") == 1 and drawn(tab, "[data-sibling=Pip]") == 1
+  press(tab, ["Send Pip out", "Skip to the end"])
+  wait(3s)
+  expect drawn(tab, ".look-prize [data-sibling]") == 3 and drawn(tab, "[data-traveler]") == 0
+}

@@ -1,0 +1,61 @@
+// Whoever is on the road: a puppet on a stick, who walks on the spot as the tree turns.
+import ../art/shapes { star }
+import ../art/siblings { ElderArt, Pip }
+import ../rules/youngest { Event }
+import ../show
+import ./turning
+
+pub view Traveler() {
+  if show.in_view != show.action_at or show.road.get(show.action_at) is none { return }
+
+  if show.beats.last() is some(beat) {
+    <Puppet name="Pip" pose={pose_for(beat.event)} key={show.beats.size}>
+      <Pip is_asleep={pose_for(beat.event) == "sleeps"}/>
+    </Puppet>
+  } else if show.phase == :enchanted and show.before_last_move.elder is some(elder) {
+    <Puppet name={elder.title} pose="vanishes"><ElderArt elder={elder}/></Puppet>
+    <Sparks/>
+  } else if show.telling.elder is some(elder) {
+    <Puppet name={elder.title} pose="waits"><ElderArt elder={elder}/></Puppet>
+  }
+}
+
+// Names an animation in traveler.css.
+fn pose_for(event: Event) -> Literal {
+  match event {
+    :arrives => "waits"
+    :passes => "skips"
+    :is_barred | :is_blocked => "gives-up"
+    :acts(act) => match act.habit {
+      :naps => "sleeps"
+      :nibbles if act.is_fatal() => "sleeps"
+      :gathers | :swaps | :nibbles => "stoops"
+      :gives | :listens => "visits"
+      :trusts | :believes => "strays"
+    }
+  }
+}
+
+view Puppet(name: Str, pose: Literal, children: view()) {
+  <svg
+    class="puppet art {pose}"
+    class.walks={turning.is_turning and pose == "waits"}
+    viewBox="-60 -200 120 200"
+    data-traveler={name}
+  >
+    <path class="stick" stroke="#c9a26b" stroke-width="5" d="M0 -40 V70"/>
+    <g filter="url(#cut)">children()</g>
+  </svg>
+}
+
+view Sparks() {
+  <svg class="sparks" viewBox="-100 -100 200 200">
+    for angle in 0..360 by 30 {
+      <path
+        fill={if angle % 60 == 0 { "#ffe9a3" } else { "#b78be8" }}
+        transform="rotate({angle})"
+        d={star(0.0, if angle % 60 == 0 { -84.0 } else { -56.0 }, 13.0, 4.5, 4)}
+      />
+    }
+  </svg>
+}
