@@ -19,8 +19,8 @@ h1 { margin: 0; color: var(--gold); font-size: 1.55rem; font-style: italic; }
 .narration {
   display: grid;
   place-items: center;
-  min-height: 3.4rem;
-  margin: 0;
+  min-height: 3.3rem;
+  margin: 0.5rem 0 0;
   padding: 0.3rem 1.2rem;
   font-size: 1.1rem;
   font-style: italic;

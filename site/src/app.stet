@@ -1,5 +1,6 @@
 import ./show
 import ./stage/theater { Theater }
+import ./views/cast { Cast }
 import ./views/habits { Habits }
 import ./views/prompt { Prompt }
 import ./views/road { Road }
@@ -12,6 +13,7 @@ view Page() {
     </header>
     <div class="playhouse">
       <Theater/>
+      <Cast/>
       <p class="narration paper" role="status">{show.narration}</p>
     </div>
     <div class="cards">

@@ -97,6 +97,12 @@ pub fn Telling.play(edit self, move: Move) {
   }
 }
 
+// What an elder has been turned into, wherever they've got to since.
+pub fn Telling.form_of(self, elder: Elder) -> Item? {
+  everything = @road.flat_map(scene => scene.items + scene.used_up) + @pack + @spellbound
+  everything.first_where(item => item.elder == some(elder))
+}
+
 // Does the deed, and then the scene's spell falls on the one who did it.
 fn commit(failure: Failure, elder: Elder, edit scene: Scene, edit pack: List<Item>) {
   proved require if failure is :spend(item) | :drop(item) { pack.has(item) }

@@ -76,3 +76,14 @@ test "the river stops Agnes, but Bruno crosses on her, though he can't lift her"
 test "nobody walks on from the last stop" {
   expect not after([:walk_on, :blunder(:offend), :walk_on, :walk_on]).allows(:walk_on)
 }
+
+test "an enchanted elder can always be found, and one who's still walking can't" (picks: List<u8>) {
+  var told = telling()
+  for pick in picks {
+    moves = told.moves()
+    if moves.is_empty() { break }
+    told.play(moves[Int(pick) % moves.size])
+    expect (told.form_of(:agnes) is none) == (told.elder == some(:agnes))
+    expect (told.form_of(:bruno) is none) == (told.elder is not none)
+  }
+}

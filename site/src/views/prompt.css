@@ -30,3 +30,6 @@ button { font-size: 1rem; }
 .walk { display: grid; gap: 0.25rem; margin: 0; padding: 0; color: var(--faded-ink); line-height: 1.3; list-style: none; }
 .walk li { margin: 0; }
 .walk li:last-child { color: var(--ink); font-weight: 700; }
+
+.portrait { align-self: center; width: 8.5rem; margin-block: auto; stroke-width: 1.6; }
+@media (max-width: 860px) { .portrait { display: none; } }

@@ -1,4 +1,7 @@
 // The prompter's card, which always holds whatever the player can do next.
+import ../art/prizes { PrizeArt }
+import ../art/props { ItemArt }
+import ../art/shapes { At, star }
 import ../rules/elders { Move }
 import ../rules/tales { tales }
 import ../show
@@ -24,6 +27,7 @@ view Prologue() {
     "That’s your job. Walk Agnes and then Bruno down the road, and choose where and how each comes to grief. "
     "Leave just the right mess, and Pip will blunder through it to {show.tale.prize.noun} and rescue you both."
   </p>
+  <PrizePortrait/>
   <button class="primary" on.click={show.send_out()}>"Send Agnes out"</button>
 }
 
@@ -80,6 +84,7 @@ view Enchanted() {
     <h2>"{elder.title} is {a(show.road[show.action_at].spell)}"</h2>
     <TakeBack/>
   </header>
+  if show.telling.form_of(elder) is some(form) { <Portrait><ItemArt item={form}/></Portrait> }
   if show.telling.elder is some(next) {
     <p>"One down. {next.title} will find the road just as {elder.title} left it."</p>
     <button class="primary" autofocus on.click={show.send_out()}>"Send {next.title} out"</button>
@@ -87,6 +92,17 @@ view Enchanted() {
     <p>"You’ve both done your worst. Now Pip sets out alone, and all you can do is watch."</p>
     <button class="primary" autofocus on.click={show.send_out()}>"Send Pip out"</button>
   }
+}
+
+view Portrait(children: view()) {
+  <svg class="portrait art" viewBox="-50 -78 100 100" aria-hidden="true">
+    <path fill="#f0dfb4" stroke="none" d={star(0.0, -28.0, 50.0, 44.0, 24)}/>
+    children()
+  </svg>
+}
+
+view PrizePortrait() {
+  <Portrait><At x={0.0} y={3.0} size={0.72}><PrizeArt prize={show.tale.prize}/></At></Portrait>
 }
 
 view Watching() {
@@ -116,6 +132,7 @@ view Curtain() {
     }
   </h2>
   if ending == :all_home {
+    <PrizePortrait/>
     <p>"Two perfect failures. Pip has no idea, and will get all the credit."</p>
   } else {
     <p>{story.tell_ending(show.tale, ending)}</p>

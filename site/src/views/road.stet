@@ -1,5 +1,7 @@
 // The whole road as it stands, with a card for each stop.
+import ../art/props { Token }
 import ../rules/scene { Scene }
+import ../rules/things { plain }
 import ../show
 import ../words/facts { facts }
 import ../words/names { a }
@@ -25,6 +27,6 @@ view Stop(at: Int, scene: Scene) {
     <ul>
       for sentence in facts(scene) { <li>{sentence}</li> }
     </ul>
-    <p class="spell">"Its spell makes you {a(scene.spell)}."</p>
+    <p class="spell"><Token item={plain(scene.spell)}/> "Fail here: become {a(scene.spell)}"</p>
   </li>
 }
