@@ -2,6 +2,7 @@ import ./show
 import ./stage/theater { Theater }
 import ./views/cast { Cast }
 import ./views/habits { Habits }
+import ./views/menu { Menu }
 import ./views/prompt { Prompt }
 import ./views/road { Road }
 
@@ -10,6 +11,7 @@ view Page() {
     <header>
       <h1>"The Youngest Always Wins"</h1>
       <p class="tale-title">"Tale {show.tale_index + 1}: {show.tale.title}"</p>
+      <Menu/>
     </header>
     <div class="playhouse">
       <Theater/>

@@ -1,5 +1,6 @@
 // The state of the performance. Only the elders' moves are stored, and the road and the youngest's
 // walk are worked out from them, so what's shown can't drift from the rules.
+import ./progress
 import ./rules/elders { Move }
 import ./rules/scene { Scene }
 import ./rules/tales { tales }
@@ -12,7 +13,7 @@ pub type Phase = prologue | choosing | enchanted | watching(beat: Int) | curtain
 // The stops are numbered from 0. Home comes before them, and the prize comes after.
 pub const home = -1
 
-pub var tale_index = 0
+pub var tale_index = progress.first_unwon() else 0
 pub var moves: List<Move> = []
 pub var phase = Phase.prologue
 pub var is_paused = false
@@ -129,8 +130,10 @@ pub fn retell(failures_kept: Int) {
 
 pub fn look_at(stop: Int) {
   @peek = if stop == @action_at { none } else { some(stop) }
-  if @peek is not none { @is_paused = true }
+  if @peek is not none { pause() }
 }
+
+pub fn pause() { @is_paused = true }
 
 pub fn toggle_pause() {
   @is_paused = not @is_paused
@@ -143,7 +146,9 @@ pub fn next_beat() {
 }
 
 pub fn skip_to_end() {
-  if @phase is :watching(_) { enter(:curtain) }
+  if @phase is not :watching(_) { return }
+  enter(:curtain)
+  if @journey.ending == :all_home { progress.award(@tale.prize) }
 }
 
 task walk_the_youngest {

@@ -1,4 +1,5 @@
 // A tale is a road, three habits, and the pair of failures that it was built around.
+import json { Json }
 import ./elders { Move, Road, Telling }
 import ./things { Thing, plain }
 import ./youngest { Habits, Journey, set_out }
@@ -12,6 +13,8 @@ pub table Prize | noun: Str {
   ring          | "the Wishing Ring"
   water         | "the Water of Life"
 }
+
+pub Prize is Json
 
 pub data Tale {
   title: Text,

@@ -2,11 +2,13 @@
 import ../art/prizes { PrizeArt }
 import ../art/props { ItemArt }
 import ../art/shapes { At, star }
+import ../progress
 import ../rules/elders { Move }
 import ../rules/tales { tales }
 import ../show
 import ../words/names { a, an_item, capital, listed }
 import ../words/story
+import ./menu
 
 pub view Prompt() {
   // When a pressed button goes away, the focus falls back on this card.
@@ -22,11 +24,18 @@ pub view Prompt() {
 }
 
 view Prologue() {
-  <h2>"The first two always fail"</h2>
-  <p>
-    "That’s your job. Walk Agnes and then Bruno down the road, and choose where and how each comes to grief. "
-    "Leave just the right mess, and Pip will blunder through it to {show.tale.prize.noun} and rescue you both."
-  </p>
+  if show.tale_index > 0 {
+    <h2>{show.tale.title}</h2>
+    <p>
+      "Pip is after {show.tale.prize.noun} this time. Read the habits and the road, and plan your two failures."
+    </p>
+  } else {
+    <h2>"The first two always fail"</h2>
+    <p>
+      "That’s your job. Walk Agnes and then Bruno down the road, and choose where and how each comes to grief. "
+      "Leave just the right mess, and Pip will blunder through it to {show.tale.prize.noun} and rescue you both."
+    </p>
+  }
   <PrizePortrait/>
   <button class="primary" on.click={show.send_out()}>"Send Agnes out"</button>
 }
@@ -122,28 +131,37 @@ view Watching() {
 }
 
 view Curtain() {
-  ending = show.journey.ending
+  if show.journey.ending == :all_home { <HappyEnding/> } else { <SadEnding/> }
+}
 
-  <h2>
-    match ending {
-      :all_home => "Happily ever after"
-      :prize_without(_) => "A prize, at a price"
-      :stopped(_) => "That’s not how the story goes"
-    }
-  </h2>
-  if ending == :all_home {
-    <PrizePortrait/>
-    <p>"Two perfect failures. Pip has no idea, and will get all the credit."</p>
+view HappyEnding() {
+  <h2>"Happily ever after"</h2>
+  <PrizePortrait/>
+  if progress.tales_won == tales.size {
+    <p>"That’s all seven prizes. Pip is the toast of the kingdom, and only you two know why."</p>
   } else {
-    <p>{story.tell_ending(show.tale, ending)}</p>
+    <p>"Two perfect failures. Pip has no idea, and will get all the credit."</p>
   }
   <div class="buttons">
-    if ending == :all_home and show.tale_index + 1 < tales.size {
+    if show.tale_index + 1 < tales.size {
       <button class="primary" on.click={show.open_tale(show.tale_index + 1)}>"Next tale"</button>
+    } else {
+      <button class="primary" on.click={menu.open(:playbill)}>"Choose a tale"</button>
     }
-    <button class.primary={ending != :all_home} on.click={show.retell(0)}>"Tell it again"</button>
-    if ending != :all_home {
-      <button on.click={show.retell(1)}>"Retry only Bruno"</button>
-    }
+    <button on.click={show.retell(0)}>"Tell it again"</button>
+  </div>
+}
+
+view SadEnding() {
+  if show.journey.ending is :stopped(_) {
+    <h2>"That’s not how the story goes"</h2>
+    <p>{story.tell_ending(show.tale, show.journey.ending)}</p>
+  } else {
+    <h2>"A prize, at a price"</h2>
+    <p>"Pip did very well out of it. But the tale is only won when both of you come home."</p>
+  }
+  <div class="buttons">
+    <button class="primary" on.click={show.retell(0)}>"Tell it again"</button>
+    <button on.click={show.retell(1)}>"Retry only Bruno"</button>
   </div>
 }

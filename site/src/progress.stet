@@ -1,0 +1,20 @@
+// The prizes that this browser has won, which outlast a reload.
+import json { Json }
+import storage
+import ./rules/tale { Prize }
+import ./rules/tales { tales }
+
+data Shelf { prizes: List<Prize> = [] }
+Shelf is Json
+
+live shelf = storage.slot("prizes", Shelf {})
+
+pub live tales_won = tales.count(tale => has_won(tale.prize))
+
+pub fn has_won(prize: Prize) -> Bool { @shelf.value.prizes.has(prize) }
+
+pub fn first_unwon() -> Int? { tales.find_where(tale => not has_won(tale.prize)) }
+
+pub fn award(prize: Prize) {
+  @shelf.change(it => if not it.prizes.has(prize) { it.prizes.push(prize) })
+}

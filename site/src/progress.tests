@@ -1,0 +1,91 @@
+import test_tabs { BrowserTab, css, open_tab, wait }
+import ./playing { fail_well, narration, press }
+
+with test_tabs
+
+fn tally(tab: BrowserTab) -> List<Text> { tab.texts(css("nav small")) }
+
+// Each elder's buttons are given in one string, with commas between them.
+fn play(tab: BrowserTab, agnes: Str, bruno: Str) {
+  press(tab, "Send Agnes out, {agnes}, Send Bruno out, {bruno}".split_text(", ").list())
+  press(tab, ["Send Pip out", "Skip to the end"])
+}
+
+test "all seven tales can be won from the page, one after another" {
+  tab = open_tab("/")
+  for number, (agnes, bruno) in [
+    ("Walk on, Call the wolf a lapdog", "Walk on, Walk on, Fling the coin at the troll"),
+    ("Walk on, Drop the key", "Walk on, Walk on, Bounce the bed to splinters"),
+    ("Laugh at the old woman’s shawl", "Walk on, Walk on, Shout up the giant’s nose"),
+    (
+      "Walk on, Criticize the witch’s baking",
+      "Walk on, Pocket Agnes the candle, Walk on, Drop Agnes the candle",
+    ),
+    (
+      "Pocket the golden ball, Walk on, Walk on, Walk on, Pocket the cheese, Swing the signpost off its nail",
+      "Walk on, Walk on, Drop the loaf",
+    ),
+    (
+      "Kick the coop to pieces",
+      "Pocket Agnes the goose, Walk on, Walk on, Walk on, Bounce the bed to splinters",
+    ),
+    (
+      "Pocket the poisoned apple, Pocket the coin, Walk on, Walk on, Drop the coin",
+      "Walk on, Walk on, Walk on, Walk on, Shout up the giant’s nose",
+    ),
+  ] {
+    if number > 0 { tab.click("Next tale") }
+    play(tab, agnes, bruno)
+    expect tab.is_visible("Happily ever after") and tally(tab) == ["{number + 1}/7"]
+  }
+
+  expect tab.has_text(css(".prompt"), "That’s all seven prizes.")
+  tab.click("Choose a tale")
+  expect tab.count(css(".won")) == 7
+}
+
+test "a prize is counted once, and a reload opens the first tale that isn't won" {
+  tab = open_tab("/")
+  fail_well(tab)
+  expect tally(tab) == ["0/7"]
+  press(tab, ["Send Pip out", "Skip to the end", "Tales", "The Wolf and the Toll, won"])
+  fail_well(tab)
+  press(tab, ["Send Pip out", "Skip to the end"])
+  tab.reload()
+  expect tally(tab) == ["1/7"] and tab.is_visible("Tale 2: The Stepping Stone")
+}
+
+test "a prize that cost an elder doesn't count" {
+  tab = open_tab("/")
+  press(tab, ["Tales", "One Goose Too Many"])
+  play(tab, "Walk on, Walk on, Walk on, Bounce the bed to splinters", "Kick the coop to pieces")
+  expect tab.is_visible("A prize, at a price") and tally(tab) == ["0/7"]
+  expect narration(tab).ends_with("and Bruno never came home.")
+  wait(3s)
+  expect tab.count(css("[data-sibling=Agnes]")) == 1 and tab.count(css("[data-sibling=Bruno]")) == 0
+}
+
+test "changing tales in the middle of Pip's walk leaves nothing running" {
+  tab = open_tab("/")
+  fail_well(tab)
+  press(tab, ["Send Pip out", "Next", "Tales", "The Water of Life"])
+  wait(1m)
+  expect tab.is_visible("Send Agnes out") and tally(tab) == ["0/7"]
+  expect tab.count(css(".stop")) == 5
+}
+
+test "two tabs keep each other's prizes" {
+  (first, second) = (open_tab("/"), open_tab("/"))
+  press(second, ["Tales", "The Stepping Stone"])
+  fail_well(first)
+  play(second, "Walk on, Drop the key", "Walk on, Walk on, Bounce the bed to splinters")
+  press(first, ["Send Pip out", "Skip to the end"])
+  expect tally(first) == ["2/7"] and tally(second) == ["2/7"]
+}
+
+test "a save that can't be read starts from the first tale" {
+  tab = open_tab("/")
+  tab.store(:local, "prizes", `{"prizes":["spoon"]}`)
+  tab.reload()
+  expect tally(tab) == ["0/7"] and tab.is_visible("Tale 1: The Wolf and the Toll")
+}

@@ -1,0 +1,47 @@
+// The buttons along the top, and the leaflets that they open.
+import icons { Icon }
+import widgets/dialog
+import ../progress
+import ../rules/tales { tales }
+import ../show
+import ./playbill { Playbill }
+
+pub table Leaflet | title: Str {
+  playbill        | "Seven tales"
+}
+
+var leaflet: Leaflet? = none
+
+// Pip waits while the player is reading.
+pub fn open(wanted: Leaflet) {
+  show.pause()
+  @leaflet = wanted
+}
+
+pub view Menu() {
+  <nav>
+    <button aria-label="Tales" on.click={open(:playbill)}>
+      <Icon name={icons.book_open}/> "Tales" <small>"{progress.tales_won}/{tales.size}"</small>
+    </button>
+  </nav>
+  if @leaflet is some(shown) { <Opened shown={shown}/> }
+}
+
+view Opened(shown: Leaflet) {
+  <dialog.Dialog class="leaflet" aria-label={shown.title} on.close={@leaflet = none}>
+    <header>
+      <h2>{shown.title}</h2>
+      <button class="ghost icon" aria-label="Close" on.click={@leaflet = none}>
+        <Icon name={icons.x}/>
+      </button>
+    </header>
+    match shown {
+      :playbill => <Playbill
+        on.choose={
+          @leaflet = none
+          show.open_tale(value)
+        }
+      />
+    }
+  </dialog.Dialog>
+}
