@@ -42,3 +42,7 @@ body {
   letter-spacing: 0.09em;
   text-transform: uppercase;
 }
+
+/* The look's own buttons are gray, which doesn't suit paper. */
+:is(.paper, dialog) button:not(.primary, .ghost, .plain) { border: 1px solid var(--paper-edge); background: var(--bright-paper); }
+:is(.paper, dialog) button:not(.primary, .ghost, .plain):hover { border-color: var(--red); background: #fff; }

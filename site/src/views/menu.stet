@@ -4,10 +4,14 @@ import widgets/dialog
 import ../progress
 import ../rules/tales { tales }
 import ../show
+import ./leaflets { Hints, Rules, Storybook }
 import ./playbill { Playbill }
 
 pub table Leaflet | title: Str {
   playbill        | "Seven tales"
+  rules           | "How to fail"
+  hints           | "A whisper from the wings"
+  storybook       | "The story so far"
 }
 
 var leaflet: Leaflet? = none
@@ -23,6 +27,9 @@ pub view Menu() {
     <button aria-label="Tales" on.click={open(:playbill)}>
       <Icon name={icons.book_open}/> "Tales" <small>"{progress.tales_won}/{tales.size}"</small>
     </button>
+    <button on.click={open(:rules)}><Icon name={icons.scroll_text}/> "Rules"</button>
+    <button on.click={open(:hints)}><Icon name={icons.lightbulb}/> "Hint"</button>
+    <button on.click={open(:storybook)}><Icon name={icons.feather}/> "Story"</button>
   </nav>
   if @leaflet is some(shown) { <Opened shown={shown}/> }
 }
@@ -36,6 +43,9 @@ view Opened(shown: Leaflet) {
       </button>
     </header>
     match shown {
+      :rules => <Rules/>
+      :hints => <Hints/>
+      :storybook => <Storybook/>
       :playbill => <Playbill
         on.choose={
           @leaflet = none

@@ -18,13 +18,10 @@ button { font-size: 1rem; }
   justify-items: start;
   height: auto;
   padding: 0.3rem 0.6rem;
-  border: 1px solid var(--paper-edge);
-  background: var(--bright-paper);
   font-weight: 400;
   text-align: left;
   white-space: normal;
 }
-.failure:hover { border-color: var(--red); background: #fff; }
 .failure b { color: var(--red); font-size: 0.72rem; letter-spacing: 0.08em; text-transform: uppercase; }
 
 .walk { display: grid; gap: 0.25rem; margin: 0; padding: 0; color: var(--faded-ink); line-height: 1.3; list-style: none; }
@@ -32,4 +29,6 @@ button { font-size: 1rem; }
 .walk li:last-child { color: var(--ink); font-weight: 700; }
 
 .portrait { align-self: center; width: 8.5rem; margin-block: auto; stroke-width: 1.6; }
+.fates { display: flex; justify-content: center; gap: 1rem; margin-block: auto; }
+
 @media (max-width: 860px) { .portrait { display: none; } }

@@ -5,6 +5,7 @@ import ../art/shapes { At, star }
 import ../progress
 import ../rules/elders { Move }
 import ../rules/tales { tales }
+import ../rules/things { Elder }
 import ../show
 import ../words/names { a, an_item, capital, listed }
 import ../words/story
@@ -160,8 +161,16 @@ view SadEnding() {
     <h2>"A prize, at a price"</h2>
     <p>"Pip did very well out of it. But the tale is only won when both of you come home."</p>
   }
+  <div class="fates">
+    for elder in Elder.all {
+      if not show.rescued.has(elder) and show.telling.form_of(elder) is some(form) {
+        <Portrait><ItemArt item={form}/></Portrait>
+      }
+    }
+  </div>
   <div class="buttons">
     <button class="primary" on.click={show.retell(0)}>"Tell it again"</button>
     <button on.click={show.retell(1)}>"Retry only Bruno"</button>
+    <button aria-label="Get a hint" on.click={menu.open(:hints)}>"Hint"</button>
   </div>
 }

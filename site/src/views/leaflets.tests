@@ -1,0 +1,41 @@
+import test_tabs { css, open_tab, wait }
+import ../playing { fail_well, narration, press }
+
+with test_tabs
+
+test "hints come one at a time, and then the answer" {
+  tab = open_tab("/")
+  tab.click("Hint")
+  expect tab.count(css(".hint")) == 1
+  tab.click("Another hint")
+  expect tab.count(css(".hint")) == 2 and tab.count(css(".answer")) == 0
+  tab.click("Just tell me")
+  expect tab.texts(css(".answer li")) == [
+    "Agnes walked on to the wood.",
+    "Agnes called the wolf a lapdog. For that, the wolf turned Agnes into a frog.",
+    "Bruno walked on to the wood.",
+    "Bruno walked on to the river.",
+    "Bruno flung the coin at the troll. For that, the troll turned Bruno into a goat.",
+  ]
+  press(tab, ["Close", "Tales", "The Stepping Stone", "Hint"])
+  expect tab.count(css(".hint")) == 1 and tab.count(css(".answer")) == 0
+}
+
+test "the storybook tells only what has happened" {
+  tab = open_tab("/")
+  fail_well(tab)
+  press(tab, ["Send Pip out", "Next", "Story"])
+  expect tab.texts(css(".storybook p"))[2..]
+    == ["Pip came to the meadow. Pip walked on.", "The rest is still to be told."]
+  press(tab, ["Close", "Skip to the end", "Story"])
+  expect tab.texts(css(".storybook p"))[3].starts_with("So Pip won the Golden Bird")
+}
+
+test "Pip waits while the rules are being read" {
+  tab = open_tab("/")
+  fail_well(tab)
+  press(tab, ["Send Pip out", "Rules"])
+  wait(1m)
+  tab.press("escape")
+  expect narration(tab) == "Pip came to the meadow." and tab.is_visible("Play")
+}
