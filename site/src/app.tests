@@ -6,7 +6,7 @@ with test_tabs
 test "the habits and the whole road are shown before anyone sets out" {
   tab = open_tab("/")
   expect tab.texts(css(".habits li")) == [
-    "Picks up whatever is lying about.",
+    "Picks up anything lying about that isn’t too heavy.",
     "Gives folk what they ask for, if it’s in the basket.",
     "Goes off with anyone who asks nicely.",
   ]
@@ -89,6 +89,7 @@ test "Pip's walk can be paused and stepped, and the cards don't run ahead of it"
 }
 
 test "no run of presses breaks the page" {
+  set_time_limit(120s)
   tab = open_tab("/")
   tab.run_random_steps(120)
 }

@@ -5,11 +5,11 @@ import ./things { Item, plain }
 
 // These are the very words that the page displays.
 pub table Habit | words: Str {
-  gathers       | "Picks up whatever is lying about."
-  swaps         | "Swaps what’s in the basket for the newest thing lying about."
+  gathers       | "Picks up anything lying about that isn’t too heavy."
+  swaps         | "Swaps what’s in the basket for the newest thing lying about that isn’t too heavy."
   nibbles       | "Eats any food that’s lying about."
   gives         | "Gives folk what they ask for, if it’s in the basket."
-  listens       | "Listens to the angry, and takes what they offer."
+  listens       | "Listens to angry folk, and is given what they have."
   trusts        | "Goes off with anyone who asks nicely."
   naps          | "Falls asleep in any bed."
   believes      | "Follows every signpost."

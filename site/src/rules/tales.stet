@@ -7,7 +7,7 @@ import ./things { Item, plain }
 pub const tales: List<FairTale> = [
   wolf_and_toll,
   stepping_stone,
-  two_grudges,
+  sympathetic_ear,
   sister_candle,
   fair_exchange,
   one_goose_too_many,
@@ -64,11 +64,11 @@ const stepping_stone = Tale {
   answer: [:walk_on, :blunder(:drop(plain(:key))), :walk_on, :walk_on, :blunder(:smash)],
 }
 
-const two_grudges = Tale {
+const sympathetic_ear = Tale {
   title: "A Sympathetic Ear",
-  opening: "Pip had been told never to pick things up off the ground, and had taken to listening instead.",
+  opening: "Pip had given up collecting things, and had taken to listening to people’s troubles instead.",
   prize: :crown,
-  habits: [:listens, :gives, :believes],
+  habits: [:nibbles, :listens, :gives],
   agnes: [:honey],
   bruno: [:coin],
   road: [
@@ -82,11 +82,12 @@ const two_grudges = Tale {
       place: :meadow,
       spell: :stone,
       folk: Folk { who: :giant, role: :sleeper, gift: :cheese },
+      items: [plain(:loaf)],
     },
     Scene { place: :gate, spell: :goat, folk: Folk { who: :fox, role: :guard, wish: :cheese } },
   ],
   hints: [
-    "Pip won’t pick anything up, so whatever you drop or buy is wasted. Who could hand Pip something?",
+    "Pip won’t carry anything off the ground, so whatever you drop or buy is wasted. Who could hand Pip something?",
     "The bear takes honey and gives a key. The fox takes cheese. Make enemies of those who have them.",
   ],
   answer: [:blunder(:offend), :walk_on, :walk_on, :blunder(:offend)],
@@ -98,10 +99,9 @@ const sister_candle = Tale {
   title: "My Sister, the Candle",
   opening: "The road ran under the mountain that year, and there wasn’t a light in the house.",
   prize: :moon,
-  habits: [:trusts, :gives, :naps],
+  habits: [:trusts, :listens, :gives],
   agnes: [:coin],
   bruno: [:loaf],
-  basket: [:cheese],
   road: [
     Scene {
       place: :orchard,
@@ -113,7 +113,7 @@ const sister_candle = Tale {
     Scene {
       place: :cottage,
       spell: :candle,
-      folk: Folk { who: :witch, role: :coaxer, wish: :loaf },
+      folk: Folk { who: :witch, role: :coaxer, wish: :loaf, gift: :cheese },
     },
     Scene { place: :cave, spell: :frog, folk: Folk { who: :troll, role: :guard, wish: :cheese } },
     Scene { place: :meadow, spell: :goat, folk: Folk { who: :crow, wish: :coin } },

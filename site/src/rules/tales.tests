@@ -1,4 +1,5 @@
 import ./elders { Move, Telling }
+import ./habits { Habit }
 import ./youngest { Ending }
 
 // Every way to play on from here, until `elders` more have failed.
@@ -45,7 +46,7 @@ test "the youngest can't win on an untouched road, or after only one failure" {
 
 // These were found by this search. If one changes, a tale has got easier or harder.
 test "few pairs of failures work" {
-  expect tales.map(odds) == [(3, 101), (1, 75), (2, 114), (1, 117), (4, 243), (1, 238), (1, 295)]
+  expect tales.map(odds) == [(3, 101), (1, 75), (2, 154), (1, 117), (4, 243), (1, 238), (1, 295)]
 }
 
 test "every tale has its own prize, three different habits and two hints" {
@@ -56,4 +57,16 @@ test "every tale has its own prize, three different habits and two hints" {
 test "with the elders' jobs exchanged, the giant gets Bruno for his supper" {
   exchanged: List<Move> = [:walk_on, :walk_on, :walk_on, :blunder(:smash), :blunder(:smash)]
   expect ending(one_goose_too_many, exchanged) == :prize_without([:bruno])
+}
+
+test "each displayed habit comes into play in some telling of its tale" {
+  tale = tales[each(0..7)]
+  var seen = Set<Habit>()
+  for moves in playings(tale.begin(), 2) {
+    for beat in tale.journey(tale.after(moves) else panic("a move isn't allowed")).beats {
+      if beat.event is :acts(act) { seen.add(act.habit) }
+    }
+  }
+
+  expect seen == Set.of(tale.habits)
 }

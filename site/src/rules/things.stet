@@ -1,20 +1,20 @@
 // The things that can lie on the road or be carried along it.
 
-pub table Thing | noun: Str        | is_food: Bool | is_heavy: Bool {
-  loaf          | "loaf"           | true          | false
-  cheese        | "cheese"         | true          | false
-  honey         | "honeypot"       | true          | false
-  apple         | "poisoned apple" | true          | false
-  gingerbread   | "gingerbread"    | true          | false
-  coin          | "coin"           | false         | false
-  key           | "key"            | false         | false
-  candle        | "candle"         | false         | false
-  ball          | "golden ball"    | false         | false
-  goose         | "goose"          | false         | false
-  goat          | "goat"           | false         | false
-  frog          | "frog"           | false         | false
-  stone         | "stone"          | false         | true
-  beanstalk     | "beanstalk"      | false         | true
+pub table Thing | noun: Str          | is_food: Bool | is_heavy: Bool {
+  loaf          | "loaf"             | true          | false
+  cheese        | "cheese"           | true          | false
+  honey         | "honeypot"         | true          | false
+  apple         | "poisoned apple"   | true          | false
+  gingerbread   | "gingerbread doll" | true          | false
+  coin          | "coin"             | false         | false
+  key           | "key"              | false         | false
+  candle        | "candle"           | false         | false
+  ball          | "golden ball"      | false         | false
+  goose         | "goose"            | false         | false
+  goat          | "goat"             | false         | false
+  frog          | "frog"             | false         | false
+  stone         | "stone"            | false         | true
+  beanstalk     | "beanstalk"        | false         | true
 }
 
 pub table Elder | title: Str {
