@@ -78,10 +78,8 @@ view BrokenBed() {
 pub view Obstacle(place: Place, is_open: Bool) {
   match place {
     :cave => {
-      <path
-        fill="#7c7f92"
-        d="M-104 0 L-92 -92 L-58 -132 L-36 -184 L20 -204 L72 -170 L104 -96 V0Z M-58 -132 l24 -8 M20 -204 l6 40 l26 12"
-      />
+      <path fill="#7c7f92" d="M-104 0 L-92 -92 L-58 -132 L-36 -184 L20 -204 L72 -170 L104 -96 V0Z"/>
+      <path d="M-58 -132 l24 -8 M20 -204 l6 40 l26 12"/>
       <path
         fill={if is_open { "#ffd977" } else { "#15121f" }}
         d="M-50 0 Q-54 -120 12 -126 Q76 -118 72 0Z"

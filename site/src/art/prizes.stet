@@ -14,8 +14,9 @@ pub view PrizeArt(prize: Prize) {
       />
       <path
         fill={gold}
-        d="M-29 -58 Q-24 -76 -10 -68 Q-2 -62 -2 -48 Q16 -48 22 -30 Q12 -12 -8 -16 Q-30 -24 -26 -50Z M-12 -38 Q0 -20 14 -34"
+        d="M-29 -58 Q-24 -76 -10 -68 Q-2 -62 -2 -48 Q16 -48 22 -30 Q12 -12 -8 -16 Q-30 -24 -26 -50Z"
       />
+      <path d="M-12 -38 Q0 -20 14 -34"/>
       <path stroke-width="4" d="M-19 -60 h0"/>
     }
     :harp => {

@@ -88,8 +88,9 @@ pub view ThingArt(thing: Thing) {
       <path fill="#f29a38" d="M-20 -54 L-32 -48 L-19 -46Z"/>
       <path
         fill="#ffffff"
-        d="M-21 -52 Q-16 -62 -7 -54 Q-3 -46 -7 -34 Q10 -38 29 -38 Q28 -8 2 -9 Q-22 -10 -18 -32 Q-14 -42 -20 -46Z M-2 -26 Q8 -14 19 -28"
+        d="M-21 -52 Q-16 -62 -7 -54 Q-3 -46 -7 -34 Q10 -38 29 -38 Q28 -8 2 -9 Q-22 -10 -18 -32 Q-14 -42 -20 -46Z"
       />
+      <path d="M-2 -26 Q8 -14 19 -28"/>
       <path stroke-width="3" d="M-14 -52 h0"/>
     }
     :goat => {

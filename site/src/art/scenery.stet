@@ -11,7 +11,7 @@ pub view LeftScenery(place: Place) {
     :wood | :cave | :cliff => <Firs/>
     :river => <Reeds/>
     :crossroads | :briars => <At x={340.0} y={-30.0}><BareTree/></At>
-    :gate => <At x={335.0} y={-70.0} size={0.8}><Castle/></At>
+    :gate => <At x={335.0} y={-60.0} size={0.7}><Castle/></At>
   }
 }
 

@@ -30,7 +30,7 @@ pub view JourneysEnd(prize: Prize, elders: [Elder], has_pip: Bool) {
     view left() { <Flowers/> }
     view right() { <At x={320.0} y={-14.0}><Castle/></At> }
 
-    <Cutout x={105.0} z={300.0} width={180.0} height={210.0}>
+    <Cutout x={105.0} z={300.0} width={190.0} height={215.0}>
       <path fill="#fff3c4" stroke="none" d={star(0.0, -122.0, 82.0, 56.0, 16)}/>
       <Pedestal/>
       <At x={0.0} y={-75.0}><PrizeArt prize={prize}/></At>

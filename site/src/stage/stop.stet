@@ -18,7 +18,7 @@ pub view Stop(scene: Scene, carried: [Item]) {
       <Cutout
         x={255.0}
         z={232.0}
-        width={230.0}
+        width={256.0}
         height={290.0}
         data-obstacle={if scene.is_passable(carried) { "open" } else { "shut" }}
       >
@@ -33,7 +33,7 @@ pub view Stop(scene: Scene, carried: [Item]) {
 
 view Breakable(scene: Scene) {
   fixture = scene.fixture else return
-  (x, z) = if fixture == :bridge { (262.0, 290.0) } else { (-72.0, 205.0) }
+  (x, z) = if fixture == :bridge { (262.0, 290.0) } else { (-105.0, 205.0) }
 
   <Cutout
     x={x}
@@ -116,7 +116,7 @@ view Litter(scene: Scene) {
   spacing = min(68.0, 290.0 / F64(max(in_row.size, 1)))
 
   for i, item in in_row key (item, in_row[..i].count(other => other == item)) {
-    x = -30.0 + spacing * (F64(i) - F64(in_row.size - 1) / 2.0)
+    x = -10.0 + spacing * (F64(i) - F64(in_row.size - 1) / 2.0)
     <Lying item={item} x={x} z={380.0 + F64(i)} size={1.0}/>
   }
   for i, item in scene.items.filter(item => is_in_use(item, scene)) key i {

@@ -70,3 +70,10 @@ test "home empties as the three set out, and they all meet at the prize" {
   wait(3s)
   expect drawn(tab, ".look-prize [data-sibling]") == 3 and drawn(tab, "[data-traveler]") == 0
 }
+
+test "the longest road fits a phone" {
+  tab = open_tab("/")
+  tab.resize(360, 740)
+  press(tab, ["Tales", "The Water of Life", "Send Agnes out", "Pocket the poisoned apple"])
+  expect not tab.overflows_horizontally(css("html"))
+}

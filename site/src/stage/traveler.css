@@ -5,12 +5,13 @@
 .stoops { animation: stoop 1.4s ease-in-out; }
 .visits { animation: visit 1.7s ease-in-out; }
 
-/* These four are how a traveler ends, so they hold their last position. */
+/* These are how a traveler ends, so they hold their last position. */
 .vanishes { opacity: 0; animation: vanish 1s ease-in; }
 .strays { opacity: 0; animation: stray 2.4s ease-in; }
-.sleeps { transform: translate(24cqw, -3cqw) rotate(-88deg); animation: from-standing 1.2s ease-in-out; }
+.naps { transform: translate(22.5cqw, -11.5cqw) rotate(-88deg) scale(0.8); animation: from-standing 1.2s ease-in-out; }
+.swoons { transform: translate(24cqw, -3cqw) rotate(-88deg); animation: from-standing 1.2s ease-in-out; }
 .gives-up { transform: translateX(22cqw) rotate(7deg); animation: from-standing 1s ease-in-out; }
-.sleeps .stick { display: none; }
+.naps .stick, .swoons .stick { display: none; }
 
 .sparks { position: absolute; bottom: 2cqw; left: 6.5cqw; width: 30cqw; opacity: 0; animation: burst 1s 0.45s ease-out; }
 

@@ -10,7 +10,7 @@ pub view Traveler() {
 
   if show.beats.last() is some(beat) {
     <Puppet name="Pip" pose={pose_for(beat.event)} key={show.beats.size}>
-      <Pip is_asleep={pose_for(beat.event) == "sleeps"}/>
+      <Pip is_asleep={pose_for(beat.event) is "naps" | "swoons"}/>
     </Puppet>
   } else if show.phase == :enchanted and show.before_last_move.elder is some(elder) {
     <Puppet name={elder.title} pose="vanishes"><ElderArt elder={elder}/></Puppet>
@@ -27,8 +27,8 @@ fn pose_for(event: Event) -> Literal {
     :passes => "skips"
     :is_barred | :is_blocked => "gives-up"
     :acts(act) => match act.habit {
-      :naps => "sleeps"
-      :nibbles if act.is_fatal() => "sleeps"
+      :naps => "naps"
+      :nibbles if act.is_fatal() => "swoons"
       :gathers | :swaps | :nibbles => "stoops"
       :gives | :listens => "visits"
       :trusts | :believes => "strays"

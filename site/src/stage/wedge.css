@@ -7,4 +7,5 @@ svg { position: absolute; max-width: none; backface-visibility: hidden; }
 .left { right: -0.05cqw; transform: rotateY(30deg); transform-origin: right; }
 .right { left: -0.05cqw; transform: rotateY(-30deg); transform-origin: left; }
 
-.cutout { bottom: 0; left: 0; overflow: visible; transform-origin: bottom; transition: translate 0.4s; }
+/* Nothing may reach through the floor. Chromium has to split such a figure, and can lose a piece. */
+.cutout { bottom: 0.05cqw; left: 0; overflow: hidden; transform-origin: bottom; transition: translate 0.4s; }

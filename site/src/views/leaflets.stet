@@ -6,7 +6,7 @@ pub view Rules() {
   <div class="reading">
     <p>
       "You play Agnes and then Bruno. Each walks the road and fails once, and is turned into something on the spot. "
-      "Then Pip walks it alone. You win if Pip gets past every stop."
+      "Then Pip walks it alone. You win if Pip gets past every stop, and you both come home."
     </p>
     <h3 class="eyebrow">"The elders"</h3>
     <ul>
@@ -18,7 +18,7 @@ pub view Rules() {
       </li>
       <li>
         <b>"Offend"</b>
-        " someone, and they’re angry for good. They ask for nothing, and a sleeper wakes."
+        " someone, and they’re angry for good. They ask for nothing, a sleeper wakes, and a guard never lets Pip by."
       </li>
       <li>
         <b>"Spend"</b> " what someone asks for, and what they give for it falls to the ground."
