@@ -4,6 +4,7 @@ import ../art/proscenium { Proscenium, Sky }
 import ../art/shapes { Scissors }
 import ../show
 import ../words/story
+import ./confetti { Confetti }
 import ./ends { Home, JourneysEnd }
 import ./stop { Stop }
 import ./traveler { Traveler }
@@ -35,6 +36,7 @@ pub view Theater() {
       <Sky/>
       <div class="depth"><Tree/></div>
       <Traveler/>
+      if show.rescued.size == 2 { <Confetti/> }
       <Proscenium/>
     </div>
     <button

@@ -69,6 +69,9 @@ test "home empties as the three set out, and they all meet at the prize" {
   press(tab, ["Send Pip out", "Skip to the end"])
   wait(3s)
   expect drawn(tab, ".look-prize [data-sibling]") == 3 and drawn(tab, "[data-traveler]") == 0
+  expect drawn(tab, ".confetti") == 1
+  tab.click("Tell it again")
+  expect drawn(tab, ".confetti") == 0
 }
 
 test "the longest road fits a phone" {

@@ -1,6 +1,7 @@
 // The buttons along the top, and the leaflets that they open.
 import icons { Icon }
 import widgets/dialog
+import ../music_box
 import ../progress
 import ../rules/tales { tales }
 import ../show
@@ -30,6 +31,9 @@ pub view Menu() {
     <button on.click={open(:rules)}><Icon name={icons.scroll_text}/> "Rules"</button>
     <button on.click={open(:hints)}><Icon name={icons.lightbulb}/> "Hint"</button>
     <button on.click={open(:storybook)}><Icon name={icons.feather}/> "Story"</button>
+    <button aria-label="Music" aria-pressed={music_box.is_on} on.click={music_box.toggle()}>
+      <Icon name={if music_box.is_on { icons.volume_2 } else { icons.volume_x }}/>
+    </button>
   </nav>
   if @leaflet is some(shown) { <Opened shown={shown}/> }
 }
