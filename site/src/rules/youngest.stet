@@ -23,10 +23,22 @@ pub spec fn is_innocent(beat: Beat, habits: Habits, left_behind: Scene) -> Bool 
     and (if beat.event is :acts(act) { habits.has(act.habit) })
 }
 
+// A stop is found just as it was left, and is only passed when the way is really open.
+pub spec fn is_honest(beat: Beat, left_behind: Scene) -> Bool {
+  match beat.event {
+    :arrives => beat.scene == left_behind
+    :passes => not beat.scene.folk.bars_the_way() and beat.scene.is_passable(beat.basket)
+    :is_barred => beat.scene.folk.bars_the_way()
+    :is_blocked => not beat.scene.is_passable(beat.basket)
+    :acts(_) => true
+  }
+}
+
 // Tries each habit once, in order, and then tries the way on.
 fn visit(habits: Habits, at: Int, left_behind: Scene, edit basket: List<Item>) -> List<Beat> {
   claim result.size > 0 and result[0].scene == left_behind and result[0].basket == old basket
   claim every beat in result { beat.at == at and is_innocent(beat, habits, left_behind) }
+  claim every beat in result { is_honest(beat, left_behind) }
 
   var scene = left_behind
   var beats: List<Beat> = [Beat { at, event: :arrives, scene, basket }]
@@ -48,6 +60,15 @@ fn try_the_way(scene: Scene, basket: [Item]) -> Event {
 pub fn set_out(habits: Habits, road: [Scene], take basket: List<Item>) -> Journey {
   claim every beat in result.beats {
     0 <= beat.at < road.size and is_innocent(beat, habits, road[beat.at])
+  }
+
+  claim every beat in result.beats { is_honest(beat, road[beat.at]) }
+
+  // The prize is only reached by getting past every stop.
+  claim if result.ending is not :stopped(_) {
+    every at in 0..road.size {
+      any beat in result.beats { beat.at == at and beat.event == :passes }
+    }
   }
 
   // No ending is called happy while an elder is in somebody's belly or keeping.
