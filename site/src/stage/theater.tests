@@ -80,3 +80,13 @@ test "the longest road fits a phone" {
   press(tab, ["Tales", "The Water of Life", "Send Agnes out", "Pocket the poisoned apple"])
   expect not tab.overflows_horizontally(css("html"))
 }
+
+test "the coin is seen going from the road to Pip, and then to the troll" {
+  tab = open_tab("/")
+  fail_well(tab)
+  press(tab, ["Send Pip out", "Pause", "Next", "Next", "Next", "Next", "Next", "Next"])
+  expect narration(tab) == "Pip picked up a coin and Bruno the goat."
+  expect drawn(tab, ".off-the-ground svg") == 2
+  tab.click("Next")
+  expect drawn(tab, ".to-folk svg") == 1 and drawn(tab, ".from-folk svg") == 0
+}

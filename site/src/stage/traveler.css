@@ -15,6 +15,15 @@
 
 .sparks { position: absolute; bottom: 2cqw; left: 6.5cqw; width: 30cqw; opacity: 0; animation: burst 1s 0.45s ease-out; }
 
+/* Each flight is measured from the middle of the road. */
+.flying { position: absolute; bottom: 5.6cqw; left: 0; display: flex; justify-content: center; width: 97.4%; font-size: 5.5cqw; opacity: 0; }
+.off-the-ground { animation: off-the-ground 1.4s ease-in-out; }
+.to-folk { animation: to-folk 0.9s ease-in-out; }
+.from-folk { animation: from-folk 1s 0.8s ease-in-out; }
+
+@keyframes off-the-ground { 0%, 55% { opacity: 1; transform: none; } 90% { opacity: 1; } 100% { transform: translate(-23cqw, -3cqw) scale(0.4); } }
+@keyframes to-folk { 0% { opacity: 1; transform: translate(-22cqw, -4cqw) scale(0.5); } 85% { opacity: 1; } 100% { transform: translate(12cqw, -9cqw); } }
+@keyframes from-folk { 0% { opacity: 1; transform: translate(12cqw, -9cqw); } 85% { opacity: 1; } 100% { transform: translate(-22cqw, -4cqw) scale(0.5); } }
 @keyframes step { 50% { transform: translateY(-1.1cqw) rotate(3deg); } }
 @keyframes stoop { 35% { transform: translateX(15cqw); } 55% { transform: translateX(15cqw) rotate(32deg); } 70% { transform: translateX(15cqw); } }
 @keyframes visit { 35%, 70% { transform: translateX(28cqw); } 52% { transform: translateX(28cqw) rotate(12deg); } }

@@ -1,6 +1,9 @@
 // Whoever is on the road: a puppet on a stick, who walks on the spot as the tree turns.
+import ../art/props { Token }
 import ../art/shapes { star }
 import ../art/siblings { ElderArt, Pip }
+import ../rules/habits { Act }
+import ../rules/things { Item }
 import ../rules/youngest { Event }
 import ../show
 import ./turning
@@ -12,6 +15,7 @@ pub view Traveler() {
     <Puppet name="Pip" pose={pose_for(beat.event)} key={show.beats.size}>
       <Pip is_asleep={pose_for(beat.event) is "naps" | "swoons"}/>
     </Puppet>
+    if beat.event is :acts(act) { <Exchange act={act} key={show.beats.size}/> }
   } else if show.phase == :enchanted and show.before_last_move.elder is some(elder) {
     <Puppet name={elder.title} pose="vanishes"><ElderArt elder={elder}/></Puppet>
     <Sparks/>
@@ -46,6 +50,25 @@ view Puppet(name: Str, pose: Literal, children: view()) {
     <path class="stick" stroke="#c9a26b" stroke-width="5" d="M0 -40 V70"/>
     <g filter="url(#cut)">children()</g>
   </svg>
+}
+
+// Shows things changing hands, so that they don't just blink out of the scene.
+view Exchange(act: Act) {
+  match act.habit {
+    :gathers | :swaps => <Flying items={act.gained} flight="off-the-ground"/>
+    :nibbles => <Flying items={act.lost} flight="off-the-ground"/>
+    :gives | :listens => {
+      <Flying items={act.lost} flight="to-folk"/>
+      <Flying items={act.gained} flight="from-folk"/>
+    }
+    :trusts | :naps | :believes => {}
+  }
+}
+
+view Flying(items: [Item], flight: Literal) {
+  <div class="flying {flight}">
+    for i, item in items key i { <Token item={item}/> }
+  </div>
 }
 
 view Sparks() {
