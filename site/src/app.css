@@ -1,8 +1,10 @@
 main {
   display: grid;
-  grid-template-columns: minmax(0, 1fr) clamp(19rem, 31%, 26rem);
+
+  /* The stage is as large as it can be while leaving room for the road beneath it. */
+  grid-template-columns: minmax(0, max(34rem, (100vh - 22rem) / 0.56)) minmax(21rem, 1fr);
   gap: 0.8rem 1rem;
-  max-width: max(76rem, 152vh);
+  max-width: max(78rem, 160vh);
   margin: 0 auto;
   background: none;
   padding: 0.6rem 1rem 1rem;

@@ -11,7 +11,7 @@ button { font-size: 1rem; }
 .buttons, .prompt > .primary { margin-top: auto; }
 .dead-end { order: -1; flex: 1 1 100%; color: var(--faded-ink); font-style: italic; }
 
-.failures { display: grid; gap: 0.3rem; }
+.failures { display: grid; grid-template-columns: repeat(auto-fill, minmax(min(18rem, 100%), 1fr)); gap: 0.3rem; }
 .failure {
   display: grid;
   grid-template-columns: 4.3rem 1fr;
@@ -28,7 +28,7 @@ button { font-size: 1rem; }
 .walk li { margin: 0; }
 .walk li:last-child { color: var(--ink); font-weight: 700; }
 
-.portrait { align-self: center; width: 8.5rem; margin-block: auto; stroke-width: 1.6; }
+.portrait { align-self: center; width: clamp(4.5rem, 100vh - 36rem, 10rem); margin-block: auto; stroke-width: 1.6; }
 .fates { display: flex; justify-content: center; gap: 1rem; margin-block: auto; }
 
 @media (max-width: 860px) { .portrait { display: none; } }
