@@ -93,3 +93,20 @@ test "no run of presses breaks the page" {
   tab = open_tab("/")
   tab.run_random_steps(120)
 }
+
+test "an elder becomes what the stop's card said they would" {
+  tab = open_tab("/")
+  expect tab.texts(css(".spell"))
+    == ["Fail here: become a goose", "Fail here: become a frog", "Fail here: become a goat"]
+  press(tab, ["Send Agnes out", "Walk on", "Walk on"])
+  expect tab.is_visible("Fail here, and become a goat")
+  tab.click("Drop the cheese")
+  expect tab.is_visible("Agnes is a goat")
+}
+
+test "Pip's latest steps are listed, without the elders'" {
+  tab = open_tab("/")
+  fail_well(tab)
+  press(tab, ["Send Pip out", "Pause", "Next"])
+  expect tab.texts(css(".walk li")) == ["Pip came to the meadow.", "Pip walked on."]
+}

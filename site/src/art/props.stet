@@ -29,6 +29,10 @@ pub view Token(item: Item) {
 }
 
 pub view ThingArt(thing: Thing) {
+  <g data-thing={thing.name}><Drawing thing={thing}/></g>
+}
+
+view Drawing(thing: Thing) {
   match thing {
     :loaf => {
       <path fill="#d9994b" d="M-28 -3 Q-34 -32 0 -33 Q34 -32 28 -3 Q0 2 -28 -3Z"/>

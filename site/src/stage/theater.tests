@@ -90,3 +90,25 @@ test "the coin is seen going from the road to Pip, and then to the troll" {
   tab.click("Next")
   expect drawn(tab, ".to-folk svg") == 1 and drawn(tab, ".from-folk svg") == 0
 }
+
+test "a bubble shows the wish on the left, and the gift on the right" {
+  tab = open_tab("/")
+  press(tab, ["Tales", "The Stepping Stone", "Look at the River"])
+  wait(3s)
+  expect drawn(tab, "[data-folk] [transform^='translate(-32'] [data-thing=loaf]") == 1
+  expect drawn(tab, "[data-folk] [transform^='translate(32'] [data-thing=coin]") == 1
+}
+
+test "the cave is lit only for the elder who brings a candle into it" {
+  tab = open_tab("/")
+  press(tab, ["Tales", "A Fair Exchange", "Send Agnes out", "Look at the Cave"])
+  wait(3s)
+  expect drawn(tab, "[data-obstacle=shut]") == 1
+  press(tab, ["Walk on", "Walk on"])
+  wait(3s)
+  expect drawn(tab, "[data-obstacle=open]") == 1
+  press(tab, ["Call the bear a moth-eaten rug", "Send Bruno out", "Walk on", "Walk on"])
+  wait(3s)
+  expect drawn(tab, "[data-obstacle=shut]") == 1
+  expect tab.is_visible("Bruno can’t go on without a candle.") and not tab.is_visible("Walk on")
+}
