@@ -5,6 +5,12 @@ import ./shapes { At, scallops }
 const wood: Literal = "#a87648"
 
 pub view FixtureArt(fixture: Fixture, is_broken: Bool) {
+  <g data-fixture="{if is_broken { "broken" } else { "whole" }} {fixture.name}">
+    <FixtureDrawing fixture={fixture} is_broken={is_broken}/>
+  </g>
+}
+
+view FixtureDrawing(fixture: Fixture, is_broken: Bool) {
   match fixture {
     :bed => if is_broken { <BrokenBed/> } else { <Bed/> }
     :bridge => if is_broken {
@@ -76,6 +82,12 @@ view BrokenBed() {
 
 // It's open when the thing that the place needs is at hand.
 pub view Obstacle(place: Place, is_open: Bool) {
+  <g data-obstacle={if is_open { "open" } else { "shut" }}>
+    <ObstacleDrawing place={place} is_open={is_open}/>
+  </g>
+}
+
+view ObstacleDrawing(place: Place, is_open: Bool) {
   match place {
     :cave => {
       <path fill="#7c7f92" d="M-104 0 L-92 -92 L-58 -132 L-36 -184 L20 -204 L72 -170 L104 -96 V0Z"/>

@@ -15,13 +15,7 @@ pub view Stop(scene: Scene, carried: [Item]) {
     view right() { <RightScenery place={scene.place}/> }
 
     if scene.place.needs is not none and scene.place != :river {
-      <Cutout
-        x={255.0}
-        z={232.0}
-        width={256.0}
-        height={290.0}
-        data-obstacle={if scene.is_passable(carried) { "open" } else { "shut" }}
-      >
+      <Cutout x={255.0} z={232.0} width={256.0} height={290.0}>
         <Obstacle place={scene.place} is_open={scene.is_passable(carried)}/>
       </Cutout>
     }
@@ -42,7 +36,6 @@ view Breakable(scene: Scene) {
     height={140.0}
     key={scene.is_broken}
     class.jolted={scene.is_broken}
-    data-fixture="{if scene.is_broken { "broken" } else { "whole" }} {fixture.name}"
   >
     // What's in a coop shows through the bars, and what's in a crock is on its label.
     if fixture == :coop and scene.inside is some(thing) { <ThingArt thing={thing}/> }
