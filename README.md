@@ -20,7 +20,7 @@ It's written in Stet, whose pages are experimental, and needs Node 22.15 or late
 - Tested: what each habit then does, that they're tried in order, that the road ahead makes no difference, and that the page displays those same habits.
 
 **What the elders move, use up or anger stays that way.**
-- Proved: no move or habit calms the angry, mends the broken or brings back what was used up. An elder's move changes no other stop. What's pocketed leaves the ground, what's dropped lies there and what's spent is used up. Pip finds each stop just as it is on the road that Pip is given.
+- Proved: no move or habit calms the angry, mends the broken or takes anything off a stop's list of what was used up. An elder's move changes no other stop. What's pocketed leaves the ground, what's dropped lies there and what's spent is used up. Pip finds each stop just as it is on the road that Pip is given.
 - Tested: that Pip is given the road that the elders left, and that no habit makes or loses a thing.
 
 **Each tale has a pair of failures that works.**
@@ -28,8 +28,8 @@ It's written in Stet, whose pages are experimental, and needs Node 22.15 or late
 - Tested, by trying every way to play: Pip never wins with fewer than two failures, and from one to four pairs work in each tale. All seven are also won through the page's buttons.
 
 **The elders always fail, and a win is a real one.**
-- Proved: an elder always has a failure to choose, a turn ends in no other way, and no elder gets past the last stop. Pip only reaches the prize by passing every stop with its way open. The ending is never the happy one if an elder was eaten or given away at any of them.
-- Tested: what opens or bars each way, and that a good walk does get the happy ending.
+- Proved: an elder always has a failure to choose, a turn ends in no other way, and no elder gets past the last stop. Pip only reaches the prize by passing every stop with its way open. The ending is never the happy one if an elder is listed as used up at any of them.
+- Tested: what opens or bars each way, that an elder whom Pip eats or gives away is listed as used up, and that a good walk does get the happy ending.
 
 The words, the drawings and the saved prizes are only tested. The tests read back what's drawn, but how it looks was checked by eye, and the music has been run without being heard.
 
