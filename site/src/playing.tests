@@ -12,6 +12,23 @@ pub fn card(tab: BrowserTab, number: Int) -> List<Text> {
   tab.texts(css(".stop:nth-child({number}) li"))
 }
 
+// What's said of Agnes, Bruno or Pip, who are 1, 2 and 3 in the cast.
+pub fn held_by(tab: BrowserTab, position: Int) -> List<Text> {
+  tab.texts(css(".cast > div:nth-child({position}) dd > :not(svg)"))
+}
+
+pub fn drawn(tab: BrowserTab, selector: Str) -> Int { tab.count(css(".stage {selector}")) }
+
+// Each elder's buttons are given in one string, with commas between them.
+pub fn send_elders(tab: BrowserTab, agnes: Str, bruno: Str) {
+  press(tab, "Send Agnes out, {agnes}, Send Bruno out, {bruno}".split_text(", ").list())
+}
+
+pub fn play(tab: BrowserTab, agnes: Str, bruno: Str) {
+  send_elders(tab, agnes, bruno)
+  press(tab, ["Send Pip out", "Skip to the end"])
+}
+
 // In the first tale, these leave Pip ready to set out on a road that works.
 pub fn fail_well(tab: BrowserTab) {
   press(tab, ["Send Agnes out", "Walk on", "Call the wolf a lapdog", "Send Bruno out"])

@@ -1,15 +1,9 @@
 import test_tabs { BrowserTab, css, open_tab, wait }
-import ./playing { fail_well, narration, press }
+import ./playing { fail_well, narration, play, press }
 
 with test_tabs
 
 fn tally(tab: BrowserTab) -> List<Text> { tab.texts(css("nav small")) }
-
-// Each elder's buttons are given in one string, with commas between them.
-fn play(tab: BrowserTab, agnes: Str, bruno: Str) {
-  press(tab, "Send Agnes out, {agnes}, Send Bruno out, {bruno}".split_text(", ").list())
-  press(tab, ["Send Pip out", "Skip to the end"])
-}
 
 test "all seven tales can be won from the page, one after another" {
   tab = open_tab("/")

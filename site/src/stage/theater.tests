@@ -1,5 +1,5 @@
 import test_tabs { BrowserTab, css, open_tab, wait }
-import ../playing { fail_well, narration, press }
+import ../playing { drawn, fail_well, narration, press }
 
 with test_tabs
 
@@ -42,8 +42,6 @@ test "looking away from Pip pauses the walk" {
   wait(1m)
   expect narration(tab) == "Pip came to the meadow." and tab.is_visible("Play")
 }
-
-fn drawn(tab: BrowserTab, selector: Str) -> Int { tab.count(css(".stage {selector}")) }
 
 test "the stage shows what each failure leaves behind" {
   tab = open_tab("/")

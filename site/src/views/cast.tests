@@ -1,9 +1,5 @@
-import test_tabs { BrowserTab, css, open_tab }
-import ../playing { press }
-
-fn held_by(tab: BrowserTab, position: Int) -> List<Text> {
-  tab.texts(css(".cast > div:nth-child({position}) dd > :not(svg)"))
-}
+import test_tabs { open_tab }
+import ../playing { held_by, press }
 
 test "the cast shows who holds what, from first to last" with test_tabs {
   tab = open_tab("/")

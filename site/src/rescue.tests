@@ -1,0 +1,104 @@
+// What the page shows of the elders once Pip's walk is over.
+import test_tabs { BrowserTab, css, open_tab, wait }
+import ./playing { card, drawn, fail_well, held_by, narration, play, press, send_elders }
+
+with test_tabs
+
+fn open_tale(title: Str) -> BrowserTab {
+  tab = open_tab("/")
+  press(tab, ["Tales", title])
+  tab
+}
+
+fn cast(tab: BrowserTab) -> List<List<Text>> { [held_by(tab, 1), held_by(tab, 2), held_by(tab, 3)] }
+
+fn turn_to(tab: BrowserTab, place: Str) {
+  tab.click("Look at the {place}")
+  wait(3s)
+}
+
+test "the rescued leave Pip's basket, whether the walk is watched or skipped" {
+  tab = open_tab("/")
+  fail_well(tab)
+  tab.click("Send Pip out")
+  if each(true, false) { wait(1m) } else { tab.click("Skip to the end") }
+  expect cast(tab) == [["is rescued"], ["is rescued"], ["has an empty basket"]]
+  expect card(tab, 2) == ["The wolf is too angry to ask anything nicely."]
+  expect card(tab, 3).has("Used up: a coin.")
+}
+
+fn expect_no_stepping_stone(tab: BrowserTab) {
+  expect cast(tab) == [["is rescued"], ["is rescued"], ["key"]]
+  expect card(tab, 2) == [
+    "The heron asks for a loaf, in return for a coin.",
+    "The river can’t be crossed without a stone.",
+  ]
+  expect card(tab, 3) == ["The bear wants nothing.", "The bed is broken."]
+  turn_to(tab, "River")
+  expect drawn(tab, ".side.look-river") == 1 and drawn(tab, "[data-item]") == 0
+}
+
+test "a river that Agnes has left has no stone" {
+  tab = open_tale("The Stepping Stone")
+  play(tab, "Walk on, Drop the key", "Walk on, Walk on, Bounce the bed to splinters")
+  expect_no_stepping_stone(tab)
+}
+
+test "the spells hold until Pip's last step is over, and the story remembers them" {
+  tab = open_tale("The Stepping Stone")
+  send_elders(tab, "Walk on, Drop the key", "Walk on, Walk on, Bounce the bed to splinters")
+  press(tab, ["Send Pip out", "Pause"])
+  for _ in 0..9 { tab.click("Next") }
+  expect narration(tab) == "The gate swung open for the key."
+  expect cast(tab) == [["is a stone"], ["is a goose"], ["key", "Bruno"]]
+  expect card(tab, 2).has("Lying here: Agnes the stone.")
+  turn_to(tab, "River")
+  expect drawn(tab, "[data-item=stone]") == 1
+
+  tab.click("Next")
+  expect_no_stepping_stone(tab)
+  tab.click("Story")
+  expect tab.has_text(css(".storybook"), "Pip hopped across the river on Agnes the stone.")
+}
+
+test "a cave that both elders have left is dark again" {
+  tab = open_tale("My Sister, the Candle")
+  play(
+    tab,
+    "Walk on, Criticize the witch’s baking",
+    "Walk on, Pocket Agnes the candle, Walk on, Drop Agnes the candle",
+  )
+  expect card(tab, 3) == [
+    "The troll has been paid, and stands aside.",
+    "The cave is too dark to pass without a candle.",
+    "Used up: a cheese.",
+  ]
+  turn_to(tab, "Cave")
+  expect drawn(tab, "[data-item]") == 0 and drawn(tab, "[data-obstacle=shut]") == 1
+}
+
+fn give_bruno_to_the_giant() -> BrowserTab {
+  tab = open_tale("One Goose Too Many")
+  play(tab, "Walk on, Walk on, Walk on, Bounce the bed to splinters", "Kick the coop to pieces")
+  tab
+}
+
+test "an elder who was given away stays enchanted, while the other comes home" {
+  tab = give_bruno_to_the_giant()
+  expect tab.is_visible("A prize, at a price")
+  expect cast(tab) == [["is rescued"], ["is a goose"], ["golden ball"]]
+  expect card(tab, 2).has("Used up: a goose.") and card(tab, 3).has("Used up: Bruno the goose.")
+}
+
+test "a retelling finds a rescued elder back under the spell" {
+  tab = give_bruno_to_the_giant()
+  tab.click("Retry only Bruno")
+  expect card(tab, 4).has("Lying here: Agnes the goat.") and held_by(tab, 1) == ["is a goat"]
+}
+
+test "no spell is broken when Pip is stopped" {
+  tab = open_tab("/")
+  play(tab, "Drop the cheese", "Drop the coin")
+  expect narration(tab).starts_with("The wolf asked so nicely")
+  expect cast(tab) == [["is a goose"], ["is a goose"], ["cheese", "Agnes", "Bruno"]]
+}
