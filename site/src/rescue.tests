@@ -1,6 +1,13 @@
 // What the page shows of the elders once Pip's walk is over.
 import test_tabs { BrowserTab, css, open_tab, wait }
 import ./playing { card, drawn, fail_well, held_by, narration, play, press, send_elders }
+import ./rules/elders { Move, Telling }
+import ./rules/scene { Scene }
+import ./rules/tale { Tale }
+import ./rules/tales { playings, tales }
+import ./rules/things { Elder }
+import ./words/facts { facts }
+import ./words/story
 
 with test_tabs
 
@@ -101,4 +108,55 @@ test "no spell is broken when Pip is stopped" {
   play(tab, "Drop the cheese", "Drop the coin")
   expect narration(tab).starts_with("The wolf asked so nicely")
   expect cast(tab) == [["is a goose"], ["is a goose"], ["cheese", "Agnes", "Bruno"]]
+}
+
+// Makes the moves by their buttons, and skips to the end of Pip's walk.
+fn perform(tab: BrowserTab, tale: Tale, moves: [Move]) {
+  var telling = tale.begin()
+  for move in moves {
+    tab.click(story.command(move, telling.road[telling.at]))
+    telling.play(move)
+    if move is :blunder(_) { tab.click("Send {telling.elder?.title else "Pip"} out") }
+  }
+
+  tab.click("Skip to the end")
+}
+
+// With the prize won, an elder is either rescued or used up. So only ordinary things can be left
+// in the basket or on the ground, and all of those have to be.
+test "however the prize is reached, the page shows all that Pip left but the rescued" {
+  set_time_limit(120s)
+  tale = tales[each(0..7)]
+  tab = open_tale(tale.title)
+  tab.set_frame_rate(4)
+  tab.click("Send Agnes out")
+  for moves in playings(tale.begin(), 2) {
+    journey = tale.journey(tale.after(moves) else panic("a move isn't allowed"))
+    if journey.ending is :stopped(_) { continue }
+    perform(tab, tale, moves)
+
+    passings = journey.beats.filter(beat => beat.event == :passes)
+    kept = passings[passings.size - 1].basket.filter(item => item.elder is none)
+    expect held_by(tab, 3)
+      == if kept.is_empty() {
+        ["has an empty basket"]
+      } else {
+        kept.map(item => Text(item.thing.noun))
+      }
+
+    for beat in passings {
+      left = Scene { ..beat.scene, items: beat.scene.items.filter(item => item.elder is none) }
+      expect card(tab, beat.at + 1) == facts(left)
+      turn_to(tab, left.place.title)
+      expect drawn(tab, ".side.look-{left.place.name}") == 1
+      expect drawn(tab, "[data-item]") == left.items.size and drawn(tab, ".enchanted") == 0
+    }
+
+    for i, elder in Elder.all {
+      is_on_a_card = tab.has_text(css(".road"), elder.title)
+      expect (held_by(tab, i + 1) == ["is rescued"]) == not is_on_a_card
+    }
+
+    tab.click("Tell it again")
+  }
 }

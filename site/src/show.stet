@@ -3,6 +3,7 @@
 import ./progress
 import ./rules/elders { Move }
 import ./rules/scene { Scene }
+import ./rules/tableau { Tableau }
 import ./rules/tales { tales }
 import ./rules/things { Elder, Item, plain }
 import ./rules/youngest { Beat }
@@ -35,13 +36,15 @@ pub live beats: List<Beat> = match @phase {
   else => []
 }
 
-pub live road = road_after(@telling.road, @beats)
+live tableau = Tableau(
+  road_after(@telling.road, @beats),
+  @beats.last()?.basket else @tale.basket.map(plain),
+  if @phase == :curtain { @journey.ending.rescued() } else { [] },
+)
 
-pub live basket: List<Item> = if @beats.last() is some(beat) {
-  beat.basket
-} else {
-  @tale.basket.map(plain)
-}
+pub live road = @tableau.road
+pub live basket = @tableau.basket
+pub live rescued = @tableau.rescued
 
 pub live action_at = match @phase {
   :prologue => home
@@ -63,12 +66,6 @@ pub live in_hand: List<Item> = match @phase {
 pub live elders_at_home: List<Elder> = match (@phase, @telling.elder) {
   (:prologue, _) => [:agnes, :bruno]
   (:choosing, some(:agnes)) | (:enchanted, some(:bruno)) => [:bruno]
-  else => []
-}
-
-pub live rescued: List<Elder> = match (@phase, @journey.ending) {
-  (:curtain, :all_home) => [:agnes, :bruno]
-  (:curtain, :prize_without(gone)) => Elder.all.filter(elder => not gone.has(elder))
   else => []
 }
 

@@ -3,7 +3,7 @@ import ./habits { Habit }
 import ./youngest { Ending }
 
 // Every way to play on from here, until `elders` more have failed.
-fn playings(telling: Telling, elders: Int) -> List<List<Move>> {
+pub fn playings(telling: Telling, elders: Int) -> List<List<Move>> {
   if elders == 0 { return [[]] }
   var found = List<List<Move>>()
   for move in telling.moves() {
@@ -47,6 +47,22 @@ test "the youngest can't win on an untouched road, or after only one failure" {
 // These were found by this search. If one changes, a tale has got easier or harder.
 test "few pairs of failures work" {
   expect tales.map(odds) == [(3, 101), (1, 75), (2, 154), (1, 117), (4, 243), (1, 238), (1, 295)]
+}
+
+// Each is how many ways to play bring both elders home, win the prize at a price, or stop Pip.
+test "every way to play is counted by its ending" {
+  tallies = tales.map(tale => {
+    endings = playings(tale.begin(), 2).map(moves => ending(tale, moves))
+    (
+      endings.count(it => it == :all_home),
+      endings.count(it => it is :prize_without(_)),
+      endings.count(it => it is :stopped(_)),
+    )
+  })
+
+  expect tallies == [
+    (6, 0, 268), (1, 0, 157), (6, 0, 581), (1, 0, 330), (10, 0, 1800), (1, 10, 600), (3, 0, 5421),
+  ]
 }
 
 test "every tale has its own prize, three different habits and two hints" {

@@ -14,6 +14,14 @@ pub data Beat { at: Int, event: Event, scene: Scene, basket: List<Item> }
 // The prize breaks every spell, but it can't bring back an elder who was eaten or given away.
 pub type Ending = all_home | prize_without(List<Elder>) | stopped(at: Int)
 
+pub fn Ending.rescued(self) -> List<Elder> {
+  match self {
+    :all_home => [:agnes, :bruno]
+    :prize_without(gone) => Elder.all.filter(elder => not gone.has(elder))
+    :stopped(_) => []
+  }
+}
+
 pub data Journey { beats: List<Beat>, ending: Ending }
 
 // A beat is made of nothing but the displayed habits, and undoes nothing in the scene as it was
@@ -76,6 +84,15 @@ pub fn set_out(habits: Habits, road: [Scene], take basket: List<Item>) -> Journe
     every beat in result.beats {
       every item in beat.scene.used_up { item.elder is none }
     }
+  }
+
+  // An elder is rescued exactly when Pip has the prize, and no stop lists them as used up.
+  claim every elder: Elder {
+    result.ending.rescued().has(elder)
+      == (result.ending is not :stopped(_)
+        and (every beat in result.beats {
+          every item in beat.scene.used_up { item.elder != some(elder) }
+        }))
   }
 
   var beats = List<Beat>()
