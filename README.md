@@ -31,14 +31,18 @@ It's written in Stet, whose pages are experimental, and needs Node 22.15 or late
 - Proved: an elder always has a failure to choose, a turn ends in no other way, and no elder gets past the last stop. Pip only reaches the prize by passing every stop with its way open. The ending is never the happy one if an elder is listed as used up at any of them.
 - Tested: what opens or bars each way, that an elder whom Pip eats or gives away is listed as used up, and that a good walk does get the happy ending.
 
+**No elder is shown as both rescued and enchanted, and a rescue takes nothing else.**
+- Proved: an elder is rescued exactly when Pip reaches the prize and no stop lists them as used up. A rescue takes the rescued out of the basket and off the ground at every stop, and changes nothing else about either. With nobody rescued, it changes nothing at all.
+- Tested: that the page shows this rescue, and not before Pip's last step is over, that Story still tells of the spells, and that a retelling starts with no rescue. Every way to reach a prize is played through the page's buttons, and the basket, the cards and the stage are read back.
+
 The words, the drawings and the saved prizes are only tested. The tests read back what's drawn, but how it looks was checked by eye, and the music has been run without being heard.
 
 ## Where the brief was silent
 
 - Each elder fails exactly once, and may pocket things on the way. That's how things get moved.
-- An enchanted elder stays on the road as a thing like any other, and can be stepped on, carried or eaten.
+- An enchanted elder stays on the road as a thing like any other, and can be stepped on, carried or eaten. Once they're rescued that thing is gone, and each stop is shown by what's left, so a cave that one of them lit is dark again.
 - The elders can slip past folk, but not past the land, so Agnes's failure can open the road for Bruno.
-- Undo and "Retry only Bruno" rewind the telling. Nothing comes undone within one.
+- Undo and "Retry only Bruno" rewind the telling. Within one, nothing comes undone but the spells.
 
 ## The code
 

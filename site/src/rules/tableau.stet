@@ -17,11 +17,8 @@ pub type Tableau {
     }
   }
 
-pub fn Tableau.new(
-  take road: List<Scene>,
-  take basket: List<Item>,
-  take rescued: List<Elder>,
-) -> Tableau {
+// It's given the road and the basket as Pip left them, and takes the rescued out of both.
+pub fn Tableau.new(road: [Scene], basket: [Item], take rescued: List<Elder>) -> Tableau {
   claim result.rescued == rescued
 
   // Everything but the rescued stays just where it was, and each stop is otherwise untouched.
@@ -35,7 +32,15 @@ pub fn Tableau.new(
   // Until somebody is rescued, nothing changes at all.
   claim if rescued.is_empty() { result.road == road and result.basket == basket }
 
-  Tableau { road, basket, rescued }
+  Tableau {
+    road: road.map(scene => Scene { ..scene, items: break_spells(rescued, scene.items) }),
+    basket: break_spells(rescued, basket),
+    rescued,
+  }
+}
+
+fn break_spells(rescued: [Elder], items: [Item]) -> List<Item> {
+  items.filter(item => not (item.elder is some(elder) and rescued.has(elder)))
 }
 
 spec fn all_but(elders: [Elder], items: [Item]) -> [Item] {
