@@ -39,6 +39,11 @@ pub fn Folk.is_coaxing(self) -> Bool { @role == :coaxer and not @is_angry }
 pub fn Folk.is_asleep(self) -> Bool { @role == :sleeper and not @is_angry }
 
 pub fn Folk.bars_the_way(self) -> Bool {
+  // A guard stands aside when paid and not angry, and a sleeper once woken. No others bar the way.
+  claim if @role == :guard { result == not (@wish is none and not @is_angry) }
+  claim if @role == :sleeper { result == not @is_angry }
+  claim if @role is not (:guard | :sleeper) { not result }
+
   match @role {
     :guard => @is_angry or @wish is not none
     :sleeper => @is_asleep()
@@ -69,6 +74,11 @@ pub fn Scene.has_whole(self, fixture: Fixture) -> Bool {
 
 // Whether the land itself lets a traveler through. Folk are another matter.
 pub fn Scene.is_passable(self, carried: [Item]) -> Bool {
+  claim result
+    == (@place.needs is none
+      or (@fixture == some(:bridge) and not @is_broken)
+      or (any item in @items + carried { @place.needs == some(item.thing) }))
+
   needed = @place.needs else return true
   @has_whole(:bridge)
     or @items.any(item => item.thing == needed)
@@ -82,14 +92,26 @@ pub fn Scene.grant_wish(edit self, item: Item) -> Thing? {
   @folk.gift.take()
 }
 
-// Nothing that was done to a scene has come undone: no grudge is forgotten, nothing is mended, and
-// nothing that was handed over, spilled or used up has come back.
+// It's still the same stop, whatever has happened there.
+pub spec fn is_same_stop(before: Scene, after: Scene) -> Bool {
+  after.place == before.place
+    and after.fixture == before.fixture
+    and after.spell == before.spell
+    and after.folk.who == before.folk.who
+    and after.folk.role == before.folk.role
+}
+
+// Nothing that was done to a scene has come undone: no grudge is forgotten, nothing is mended,
+// nothing that was handed over, spilled or used up has come back, and what nobody can lift still
+// lies there.
 pub spec fn nothing_undone(before: Scene, after: Scene) -> Bool {
-  (not before.folk.is_angry or after.folk.is_angry)
+  is_same_stop(before, after)
+    and (not before.folk.is_angry or after.folk.is_angry)
     and (not before.is_broken or after.is_broken)
     and (after.folk.wish is none or after.folk.wish == before.folk.wish)
     and (after.folk.gift is none or after.folk.gift == before.folk.gift)
     and (after.inside is none or after.inside == before.inside)
     and before.used_up.size <= after.used_up.size
     and after.used_up[..before.used_up.size] == before.used_up
+    and (every item in before.items { not item.thing.is_heavy or after.items.has(item) })
 }
