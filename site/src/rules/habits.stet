@@ -1,6 +1,6 @@
 // Everything that the youngest ever does. A habit is shown one scene and the basket, and nothing
 // else: not the road ahead, nor what the elders meant by it all.
-import ./scene { Scene, nothing_undone }
+import ./scene { Folk, Scene, as_items, copies, nothing_undone }
 import ./things { Item, plain }
 
 // These are the very words that the page displays.
@@ -25,6 +25,10 @@ pub data Act {
 
 // Whether the youngest goes no further after this.
 pub fn Act.is_fatal(self) -> Bool {
+  claim result
+    == (@habit is :trusts | :naps | :believes
+      or (@habit == :nibbles and (any item in @lost { item.thing == :apple })))
+
   match @habit {
     :trusts | :naps | :believes => true
     :nibbles => @lost.any(item => item.thing == :apple)
@@ -46,16 +50,70 @@ pub spec fn is_prompted(habit: Habit, scene: Scene, basket: [Item]) -> Bool {
   }
 }
 
+// Whether an act does what its habit's words say, and nothing more. It turns `before` into `after`,
+// and what was `held` into `basket`.
+pub spec fn is_as_displayed(
+  act: Act,
+  before: Scene,
+  held: [Item],
+  after: Scene,
+  basket: [Item],
+) -> Bool {
+  match act.habit {
+    :gathers => act.gained == before.items.filter(item => not item.thing.is_heavy)
+      and act.lost.is_empty()
+      and basket == held + act.gained
+      and after.items == before.items.filter(item => item.thing.is_heavy)
+      and after == Scene { ..before, items: after.items }
+    :swaps => (any i, newest in before.items {
+      not newest.thing.is_heavy
+        and (every later in i + 1..before.items.size { before.items[later].thing.is_heavy })
+        and act.gained == [newest]
+        and after.items == before.items[..i] + before.items[i + 1..] + held
+    })
+      and act.lost == held
+      and basket == act.gained
+      and after == Scene { ..before, items: after.items }
+    :nibbles => act.lost == before.items.filter(item => item.thing.is_food)
+      and act.gained.is_empty()
+      and basket == held
+      and after.items == before.items.filter(item => not item.thing.is_food)
+      and after.used_up == before.used_up + act.lost
+      and after == Scene { ..before, items: after.items, used_up: after.used_up }
+    :gives => (any i, given in held {
+      before.folk.wish == some(given.thing)
+        and (every earlier in 0..i { held[earlier].thing != given.thing })
+        and act.lost == [given]
+        and basket == held[..i] + held[i + 1..] + act.gained
+    })
+      and act.gained == as_items(before.folk.gift)
+      and after.used_up == before.used_up + act.lost
+      and after.folk == Folk { ..before.folk, wish: none, gift: none }
+      and after == Scene { ..before, folk: after.folk, used_up: after.used_up }
+    :listens => act.gained == as_items(before.folk.gift)
+      and act.lost.is_empty()
+      and basket == held + act.gained
+      and after == Scene { ..before, folk: Folk { ..before.folk, gift: none } }
+    :trusts | :naps | :believes =>
+      act.gained.is_empty() and act.lost.is_empty() and basket == held and after == before
+  }
+}
+
 // Follows one habit, if the scene gives it the chance.
 pub fn follow(habit: Habit, edit scene: Scene, edit basket: List<Item>) -> Act? {
   claim (result is not none) == is_prompted(habit, old scene, old basket)
   claim if result is some(act) {
-    act.habit == habit
+    act.habit == habit and is_as_displayed(act, old scene, old basket, scene, basket)
   } else {
     scene == old scene and basket == old basket
   }
 
   claim nothing_undone(old scene, scene)
+
+  // No habit makes a thing or loses one. What leaves the ground is in the basket, or used up.
+  claim every item: Item {
+    copies(item, scene, basket) == copies(item, old scene, old basket)
+  }
 
   match habit {
     :gathers => gather(edit scene, edit basket)

@@ -115,3 +115,17 @@ pub spec fn nothing_undone(before: Scene, after: Scene) -> Bool {
     and after.used_up[..before.used_up.size] == before.used_up
     and (every item in before.items { not item.thing.is_heavy or after.items.has(item) })
 }
+
+// How many of an item there are at a stop, wherever they're kept, counting what's carried there.
+pub spec fn copies(item: Item, scene: Scene, carried: [Item]) -> Int {
+  scene.items.count_of(item)
+    + scene.used_up.count_of(item)
+    + carried.count_of(item)
+    + as_items(scene.folk.gift).count_of(item)
+    + as_items(scene.inside).count_of(item)
+}
+
+// A gift, or what's shut in a fixture, as a list of one item or none.
+pub spec fn as_items(kept: Thing?) -> [Item] {
+  if kept is some(thing) { [Item { thing }] } else { [] }
+}
