@@ -1,6 +1,6 @@
 // The youngest's walk, which the player can only watch.
-import ./habits { Act, Habit, follow }
-import ./scene { Scene, nothing_undone }
+import ./habits { Act, Habit, follow, is_as_displayed, is_prompted }
+import ./scene { Scene, copies, nothing_undone }
 import ./things { Elder, Item }
 
 pub type Habits = [Habit; 3]
@@ -15,6 +15,11 @@ pub data Beat { at: Int, event: Event, scene: Scene, basket: List<Item> }
 pub type Ending = all_home | prize_without(List<Elder>) | stopped(at: Int)
 
 pub fn Ending.rescued(self) -> List<Elder> {
+  claim every elder: Elder {
+    result.has(elder)
+      == (self == :all_home or (self is :prize_without(gone) and not gone.has(elder)))
+  }
+
   match self {
     :all_home => [:agnes, :bruno]
     :prize_without(gone) => Elder.all.filter(elder => not gone.has(elder))
@@ -42,11 +47,64 @@ pub spec fn is_honest(beat: Beat, left_behind: Scene) -> Bool {
   }
 }
 
+// Whether these beats are all that happens at a stop after the first of them, for someone with
+// these habits still to try. Each one that's prompted when its turn comes is acted on, once, and a
+// fatal one is the last. If none is, the way on is tried, which changes nothing.
+pub spec fn keeps_habits(habits: [Habit], beats: [Beat]) -> Bool {
+  [now, next, ..] = beats else return false
+  habit = habits.first() else return beats.size == 2 and is_try_at_the_way(now, next)
+  if not is_prompted(habit, now.scene, now.basket) { return keeps_habits(habits[1..], beats) }
+
+  :acts(act) = next.event else return false
+  act.habit == habit
+    and is_as_displayed(act, now.scene, now.basket, next.scene, next.basket)
+    and (if act.is_fatal() { beats.size == 2 } else { keeps_habits(habits[1..], beats[1..]) })
+}
+
+// Folk are met before the land is, and Pip passes if neither is in the way.
+pub spec fn is_try_at_the_way(now: Beat, next: Beat) -> Bool {
+  is_barred = now.scene.folk.bars_the_way()
+  next.scene == now.scene
+    and next.basket == now.basket
+    and next.event is :is_barred | :is_blocked | :passes
+    and (next.event == :is_barred) == is_barred
+    and (next.event == :passes) == (not is_barred and now.scene.is_passable(now.basket))
+}
+
+// Whether Pip is stopped by this.
+pub spec fn ends_the_walk(event: Event) -> Bool {
+  event is :is_barred | :is_blocked or (event is :acts(act) and act.is_fatal())
+}
+
+// Whether one beat may come straight after another. Passing a stop leads to the next, with the same
+// basket. Otherwise Pip is still at the same stop, where nothing is made, lost or undone.
+pub spec fn leads_to(now: Beat, next: Beat) -> Bool {
+  opaque
+
+  if now.event == :passes {
+    return next.event == :arrives and next.at == now.at + 1 and next.basket == now.basket
+  }
+
+  not ends_the_walk(now.event)
+    and next.event != :arrives
+    and next.at == now.at
+    and nothing_undone(now.scene, next.scene)
+    and (every item: Item {
+      copies(item, next.scene, next.basket) == copies(item, now.scene, now.basket)
+    })
+}
+
 // Tries each habit once, in order, and then tries the way on.
 fn visit(habits: Habits, at: Int, left_behind: Scene, edit basket: List<Item>) -> List<Beat> {
   claim result.size > 0 and result[0].scene == left_behind and result[0].basket == old basket
   claim every beat in result { beat.at == at and is_innocent(beat, habits, left_behind) }
   claim every beat in result { is_honest(beat, left_behind) }
+  claim result[0].event == :arrives and keeps_habits(habits, result)
+  claim every i in 1..result.size { leads_to(result[i - 1], result[i]) }
+  claim every i in 0..result.size - 1 { result[i].event != :passes }
+  claim result.last() is some(last)
+    and last.basket == basket
+    and (last.event == :passes or ends_the_walk(last.event))
 
   var scene = left_behind
   var beats: List<Beat> = [Beat { at, event: :arrives, scene, basket }]
@@ -71,6 +129,20 @@ pub fn set_out(habits: Habits, road: [Scene], take basket: List<Item>) -> Journe
   }
 
   claim every beat in result.beats { is_honest(beat, road[beat.at]) }
+
+  // The walk is unbroken. It starts at the first stop with the basket that Pip was given, and Pip
+  // brings to each later stop the basket that left the last.
+  claim result.beats.is_empty() == road.is_empty()
+  claim if result.beats.first() is some(first) {
+    first.at == 0 and first.event == :arrives and first.basket == old basket
+  }
+
+  claim every i in 1..result.beats.size { leads_to(result.beats[i - 1], result.beats[i]) }
+
+  // At each stop that Pip comes to, the habits are kept to the letter.
+  claim every beat in result.beats {
+    keeps_habits(habits, result.beats.filter(other => other.at == beat.at))
+  }
 
   // The prize is only reached by getting past every stop.
   claim if result.ending is not :stopped(_) {
@@ -97,12 +169,41 @@ pub fn set_out(habits: Habits, road: [Scene], take basket: List<Item>) -> Journe
 
   var beats = List<Beat>()
   for at, scene in road {
+    invariant every beat in beats { 0 <= beat.at < at }
+    invariant beats.is_empty() == (at == 0)
+    invariant if at == 0 {
+      basket == old basket
+    } else {
+      beats[0].at == 0 and beats[0].event == :arrives and beats[0].basket == old basket
+    }
+
+    invariant if beats.last() is some(last) {
+      last.at == at - 1 and last.event == :passes and last.basket == basket
+    }
+
+    invariant every i in 1..beats.size { leads_to(beats[i - 1], beats[i]) }
+    invariant every stop in 0..at { keeps_habits(habits, beats.filter(beat => beat.at == stop)) }
+
     visited = visit(habits, at, scene, edit basket)
+    spec earlier = beats
     beats.extend(visited)
+    prove if earlier.last() is some(last) { leads_to(last, visited[0]) }
+    prove every i in 1..beats.size { leads_to(beats[i - 1], beats[i]) }
+    prove earlier.filter(beat => beat.at == at).is_empty()
+    prove visited.filter(beat => beat.at == at) == visited
+    prove beats.filter(beat => beat.at == at) == visited
+    prove every stop in 0..at {
+      beats.filter(beat => beat.at == stop) == earlier.filter(beat => beat.at == stop)
+    }
+
     if visited[visited.size - 1].event != :passes { return Journey { beats, ending: :stopped(at) } }
   }
 
   gone = Elder.all.filter(elder => beats.any(beat => is_used_up(elder, beat.scene)))
+  prove every elder: Elder {
+    gone.has(elder) == beats.any(beat => is_used_up(elder, beat.scene))
+  }
+
   Journey { beats, ending: if gone.is_empty() { :all_home } else { :prize_without(gone) } }
 }
 
