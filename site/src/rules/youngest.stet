@@ -94,6 +94,19 @@ pub spec fn leads_to(now: Beat, next: Beat) -> Bool {
     })
 }
 
+pub spec fn lists(items: [Item], elder: Elder) -> Bool {
+  opaque
+
+  any item in items { item.elder == some(elder) }
+}
+
+// Whether Pip eats this elder, or gives them away.
+pub spec fn does_away_with(event: Event, elder: Elder) -> Bool {
+  opaque
+
+  event is :acts(act) and act.habit is :nibbles | :gives and lists(act.lost, elder)
+}
+
 // Tries each habit once, in order, and then tries the way on.
 fn visit(habits: Habits, at: Int, left_behind: Scene, edit basket: List<Item>) -> List<Beat> {
   claim result.size > 0 and result[0].scene == left_behind and result[0].basket == old basket
@@ -106,10 +119,35 @@ fn visit(habits: Habits, at: Int, left_behind: Scene, edit basket: List<Item>) -
     and last.basket == basket
     and (last.event == :passes or ends_the_walk(last.event))
 
+  claim every elder: Elder {
+    result.any(beat => lists(beat.scene.used_up, elder))
+      == (lists(left_behind.used_up, elder)
+        or result.any(beat => does_away_with(beat.event, elder)))
+  }
+
   var scene = left_behind
   var beats: List<Beat> = [Beat { at, event: :arrives, scene, basket }]
-  for habit in habits {
+  for tried, habit in habits {
+    invariant beats.last() is some(last) and last.scene == scene and last.basket == basket
+    invariant every rest: List<Beat> {
+      keeps_habits(habits, beats + rest)
+        == keeps_habits(habits[tried..], [beats[beats.size - 1]] + rest)
+    }
+
+    invariant every elder: Elder {
+      lists(scene.used_up, elder) == beats.any(beat => lists(beat.scene.used_up, elder))
+        and lists(scene.used_up, elder)
+          == (lists(left_behind.used_up, elder)
+            or beats.any(beat => does_away_with(beat.event, elder)))
+    }
+
+    spec before = scene
     act = follow(habit, edit scene, edit basket) else continue
+    prove every elder: Elder {
+      lists(scene.used_up, elder)
+        == (lists(before.used_up, elder) or does_away_with(:acts(act), elder))
+    }
+
     beats.push(Beat { at, event: :acts(act), scene, basket })
     if act.is_fatal() { return beats }
   }
@@ -144,11 +182,18 @@ pub fn set_out(habits: Habits, road: [Scene], take basket: List<Item>) -> Journe
     keeps_habits(habits, result.beats.filter(other => other.at == beat.at))
   }
 
-  // The prize is only reached by getting past every stop.
-  claim if result.ending is not :stopped(_) {
-    every at in 0..road.size {
-      any beat in result.beats { beat.at == at and beat.event == :passes }
-    }
+  // The prize is reached by getting past every stop, and in no other way.
+  claim (result.ending is not :stopped(_)) == (every at in 0..road.size {
+    any beat in result.beats { beat.at == at and beat.event == :passes }
+  })
+
+  // Otherwise the ending names the stop of the last beat, in which Pip really was stopped.
+  claim if result.ending is :stopped(at) {
+    result.beats.last() is some(last) and last.at == at and ends_the_walk(last.event)
+  }
+
+  claim if result.ending is not :stopped(_) and result.beats.last() is some(last) {
+    last.at == road.size - 1 and last.event == :passes
   }
 
   // No ending is called happy while an elder is in somebody's belly or keeping.
@@ -158,6 +203,11 @@ pub fn set_out(habits: Habits, road: [Scene], take basket: List<Item>) -> Journe
     }
   }
 
+  // Nor is a prize said to have cost an elder unless it did.
+  claim if result.ending is :prize_without(gone) {
+    not gone.is_empty() and (every elder in gone { gone.count_of(elder) == 1 })
+  }
+
   // An elder is rescued exactly when Pip has the prize, and no stop lists them as used up.
   claim every elder: Elder {
     result.ending.rescued().has(elder)
@@ -165,6 +215,16 @@ pub fn set_out(habits: Habits, road: [Scene], take basket: List<Item>) -> Journe
         and (every beat in result.beats {
           every item in beat.scene.used_up { item.elder != some(elder) }
         }))
+  }
+
+  // The same, from the elders' side. Whoever was spent by the other, or is eaten or given away by
+  // Pip, never comes home, and the prize leaves out nobody else.
+  claim if result.ending is not :stopped(_) {
+    every elder: Elder {
+      result.ending.rescued().has(elder)
+        == not (road.any(scene => lists(scene.used_up, elder))
+          or result.beats.any(beat => does_away_with(beat.event, elder)))
+    }
   }
 
   var beats = List<Beat>()
@@ -183,30 +243,44 @@ pub fn set_out(habits: Habits, road: [Scene], take basket: List<Item>) -> Journe
 
     invariant every i in 1..beats.size { leads_to(beats[i - 1], beats[i]) }
     invariant every stop in 0..at { keeps_habits(habits, beats.filter(beat => beat.at == stop)) }
-
-    visited = visit(habits, at, scene, edit basket)
-    spec earlier = beats
-    beats.extend(visited)
-    prove if earlier.last() is some(last) { leads_to(last, visited[0]) }
-    prove every i in 1..beats.size { leads_to(beats[i - 1], beats[i]) }
-    prove earlier.filter(beat => beat.at == at).is_empty()
-    prove visited.filter(beat => beat.at == at) == visited
-    prove beats.filter(beat => beat.at == at) == visited
-    prove every stop in 0..at {
-      beats.filter(beat => beat.at == stop) == earlier.filter(beat => beat.at == stop)
+    invariant every elder: Elder {
+      beats.any(beat => lists(beat.scene.used_up, elder))
+        == (road[..at].any(left => lists(left.used_up, elder))
+          or beats.any(beat => does_away_with(beat.event, elder)))
     }
 
+    visited = visit(habits, at, scene, edit basket)
+    proof stops_stay_apart(beats, visited, at)
+    beats.extend(visited)
     if visited[visited.size - 1].event != :passes { return Journey { beats, ending: :stopped(at) } }
   }
 
   gone = Elder.all.filter(elder => beats.any(beat => is_used_up(elder, beat.scene)))
   prove every elder: Elder {
-    gone.has(elder) == beats.any(beat => is_used_up(elder, beat.scene))
+    gone.has(elder) == beats.any(beat => lists(beat.scene.used_up, elder))
+  }
+
+  prove every beat in beats {
+    every item in beat.scene.used_up {
+      if item.elder is some(elder) { lists(beat.scene.used_up, elder) and gone.has(elder) }
+    }
   }
 
   Journey { beats, ending: if gone.is_empty() { :all_home } else { :prize_without(gone) } }
 }
 
 fn is_used_up(elder: Elder, scene: Scene) -> Bool {
+  claim result == lists(scene.used_up, elder)
+
   scene.used_up.any(item => item.elder == some(elder))
+}
+
+// Adding one stop's beats to the walk doesn't mix them up with an earlier stop's.
+proof fn stops_stay_apart(earlier: [Beat], visited: [Beat], at: Int) {
+  require earlier.all(beat => beat.at < at) and visited.all(beat => beat.at == at)
+
+  claim (earlier + visited).filter(beat => beat.at == at) == visited
+  claim every stop in 0..at {
+    (earlier + visited).filter(beat => beat.at == stop) == earlier.filter(beat => beat.at == stop)
+  }
 }
