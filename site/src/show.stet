@@ -1,7 +1,7 @@
-// The state of the performance. Only the elders' moves are stored, and the road and the youngest's
-// walk are worked out from them, so what's shown can't drift from the rules.
+// The performance that's on, and where the player is looking.
 import ./progress
 import ./rules/elders { Move }
+import ./rules/performance { FailuresKept, Performance }
 import ./rules/scene { Scene }
 import ./rules/tableau { Tableau }
 import ./rules/tales { tales }
@@ -9,21 +9,20 @@ import ./rules/things { Elder, Item, plain }
 import ./rules/youngest { Beat }
 import ./words/story
 
-pub type Phase = prologue | choosing | enchanted | watching(beat: Int) | curtain
-
 // The stops are numbered from 0. Home comes before them, and the prize comes after.
 pub const home = -1
 
 pub var tale_index = progress.first_unwon() else 0
-pub var moves: List<Move> = []
-pub var phase = Phase.prologue
+var performance = Performance(tales[@tale_index])
 pub var is_paused = false
 
 // A stop that the player has turned the tree to, away from the action.
 var peek: Int? = none
 
-pub live tale = tales[@tale_index]
-pub live telling = @tale.after(@moves) else panic("only allowed moves are stored")
+pub live tale = @performance.tale
+pub live moves = @performance.moves
+pub live phase = @performance.phase
+pub live telling = @performance.telling()
 pub live journey = @tale.journey(@telling)
 
 pub live before_last_move =
@@ -86,43 +85,31 @@ fn road_after(left_behind: [Scene], played: [Beat]) -> List<Scene> {
   scenes
 }
 
-fn enter(next: Phase) {
-  @phase = next
+pub fn open_tale(index: Int) {
+  @tale_index = index
+  @performance = Performance(tales[index])
   @peek = none
 }
 
-pub fn open_tale(index: Int) {
-  enter(:prologue)
-  @moves = []
-  @tale_index = index
-}
-
-// Sends out whoever is next.
 pub fn send_out() {
-  if @phase is not (:prologue | :enchanted) { return }
+  @performance.send_out()
   @is_paused = false
-  enter(if @telling.elder is none { :watching(0) } else { :choosing })
+  @peek = none
 }
 
 pub fn play(move: Move) {
-  if @phase != :choosing or not @telling.allows(move) { return }
-  @moves.push(move)
-  enter(if move is :blunder(_) { :enchanted } else { :choosing })
+  @performance.play(move)
+  @peek = none
 }
 
 pub fn take_back() {
-  if @moves.is_empty() { return }
-  enter(:choosing)
-  _ = @moves.pop()
+  @performance.take_back()
+  @peek = none
 }
 
-// Goes back to where an elder sets out, keeping this many failures.
-pub fn retell(failures_kept: Int) {
-  enter(:choosing)
-  while @moves.count(move => move is :blunder(_)) > failures_kept
-      or @moves.last() is some(:walk_on | :pocket(_)) {
-    _ = @moves.pop()
-  }
+pub fn retell(failures_kept: FailuresKept) {
+  @performance.retell(failures_kept)
+  @peek = none
 }
 
 pub fn look_at(stop: Int) {
@@ -138,14 +125,18 @@ pub fn toggle_pause() {
 }
 
 pub fn next_beat() {
-  :watching(beat) = @phase else return
-  if beat + 1 < @journey.beats.size { enter(:watching(beat + 1)) } else { skip_to_end() }
+  @performance.next_beat()
+  follow_pip()
 }
 
 pub fn skip_to_end() {
-  if @phase is not :watching(_) { return }
-  enter(:curtain)
-  if @journey.ending == :all_home { progress.award(@tale.prize) }
+  @performance.skip_to_end()
+  follow_pip()
+}
+
+fn follow_pip() {
+  @peek = none
+  if @phase == :curtain and @journey.ending == :all_home { progress.award(@tale.prize) }
 }
 
 task walk_the_youngest {
