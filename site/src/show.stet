@@ -2,11 +2,8 @@
 import ./progress
 import ./rules/elders { Move }
 import ./rules/performance { FailuresKept, Performance }
-import ./rules/scene { Scene }
-import ./rules/tableau { Tableau }
 import ./rules/tales { tales }
-import ./rules/things { Elder, Item, plain }
-import ./rules/youngest { Beat }
+import ./rules/things { Elder, Item }
 import ./words/story
 
 // The stops are numbered from 0. Home comes before them, and the prize comes after.
@@ -28,18 +25,9 @@ pub live journey = @tale.journey(@telling)
 pub live before_last_move =
   @tale.after(@moves[..max(@moves.size - 1, 0)]) else panic("only allowed moves are stored")
 
-// As much of the youngest's walk as has been played.
-pub live beats: List<Beat> = match @phase {
-  :watching(beat) => @journey.beats[..beat + 1]
-  :curtain => @journey.beats
-  else => []
-}
+pub live beats = @performance.beats()
 
-live tableau = Tableau(
-  road_after(@telling.road, @beats),
-  @beats.last()?.basket else @tale.basket.map(plain),
-  if @phase == :curtain { @journey.ending.rescued() } else { [] },
-)
+live tableau = @performance.tableau()
 
 pub live road = @tableau.road
 pub live basket = @tableau.basket
@@ -77,12 +65,6 @@ pub live narration: Text = match @phase {
     "{@telling.elder?.title else ""} set out, and came to {story.place_name(@road[0])}."
   :curtain if @journey.ending is not :stopped(_) => story.tell_ending(@tale, @journey.ending)
   else => @lines[@lines.size - 1]
-}
-
-fn road_after(left_behind: [Scene], played: [Beat]) -> List<Scene> {
-  var scenes: List<Scene> = left_behind
-  for beat in played { scenes[beat.at] = beat.scene }
-  scenes
 }
 
 pub fn open_tale(index: Int) {

@@ -1,8 +1,11 @@
 // How far a tale has been played. Only the elders' moves are stored, and the road and the
 // youngest's walk are worked out from them, so what's shown can't drift from the rules.
 import ./elders { Move, Telling }
-import ./tale { Tale, failures_in }
-import ./youngest { Journey }
+import ./scene { Scene, nothing_undone }
+import ./tableau { Tableau, all_but }
+import ./tale { Tale, are_ordinary, failures_in }
+import ./things { plain }
+import ./youngest { Beat, Journey }
 
 pub type Phase = prologue | choosing | enchanted | watching(beat: Int) | curtain
 
@@ -59,6 +62,74 @@ pub fn Performance.telling(self) -> Telling {
 }
 
 pub fn Performance.journey(self) -> Journey { @tale.journey(@telling()) }
+
+// As much of the youngest's walk as has been played.
+pub fn Performance.beats(self) -> List<Beat> {
+  spec walk = @tale.journey(@telling()).beats
+  claim result == walk[..result.size]
+  claim result.size == match @phase {
+    :prologue | :choosing | :enchanted => 0
+    :watching(beat) => beat + 1
+    :curtain => walk.size
+  }
+
+  match @phase {
+    :watching(beat) => @journey().beats[..beat + 1]
+    :curtain => @journey().beats
+    else => []
+  }
+}
+
+// What the audience is shown now.
+pub fn Performance.tableau(self) -> Tableau {
+  // The spells hold until Pip's last step is over.
+  claim if @phase == :curtain {
+    result.rescued == @tale.journey(@telling()).ending.rescued()
+  } else {
+    result.rescued.is_empty()
+  }
+
+  // But for the rescued, the basket is as Pip last had it, and each stop is as Pip last left it.
+  // One that Pip hasn't come to is as the elders left it.
+  claim if @beats().last() is some(latest) {
+    result.basket == all_but(result.rescued, latest.basket)
+  } else {
+    are_ordinary(result.basket, @tale.basket)
+  }
+
+  claim result.road.size == @tale.road.size
+  claim every at, left_behind in @telling().road {
+    scene = as_last_left(left_behind, at, @beats())
+    result.road[at].items == all_but(result.rescued, scene.items)
+      and Scene { ..result.road[at], items: scene.items } == scene
+  }
+
+  // So until there's a rescue, nothing that the elders did is ever shown undone.
+  claim if result.rescued.is_empty() {
+    every at, left_behind in @telling().road { nothing_undone(left_behind, result.road[at]) }
+  }
+
+  played = @beats()
+  Tableau(
+    road_after(@telling().road, played),
+    played.last()?.basket else @tale.basket.map(plain),
+    if @phase == :curtain { @journey().ending.rescued() } else { [] },
+  )
+}
+
+pub spec fn as_last_left(left_behind: Scene, at: Int, played: [Beat]) -> Scene {
+  played.last_where(beat => beat.at == at)?.scene else left_behind
+}
+
+fn road_after(left_behind: [Scene], played: [Beat]) -> List<Scene> {
+  proved require every beat in played { 0 <= beat.at < left_behind.size }
+  claim result.size == left_behind.size
+  claim every at, scene in left_behind { result[at] == as_last_left(scene, at, played) }
+
+  var scenes: List<Scene> = left_behind
+  for beat in played { scenes[beat.at] = beat.scene }
+  scenes
+}
 
 // Sends out whoever is next.
 pub fn Performance.send_out(edit self) {

@@ -43,6 +43,6 @@ fn break_spells(rescued: [Elder], items: [Item]) -> List<Item> {
   items.filter(item => not (item.elder is some(elder) and rescued.has(elder)))
 }
 
-spec fn all_but(elders: [Elder], items: [Item]) -> [Item] {
+pub spec fn all_but(elders: [Elder], items: [Item]) -> [Item] {
   items.filter(item => every elder in elders { item.elder != some(elder) })
 }
