@@ -1,3 +1,4 @@
+import ./progress
 import ./show
 import ./stage/theater { Theater }
 import ./views/cast { Cast }
@@ -5,6 +6,9 @@ import ./views/habits { Habits }
 import ./views/menu { Menu }
 import ./views/prompt { Prompt }
 import ./views/road { Road }
+
+// Nothing is saved but by `award`, whose callers have to prove that the prize was won.
+claim never uses Storage.set except [progress.award]
 
 view Page() {
   <main class="light">

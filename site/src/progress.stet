@@ -1,6 +1,7 @@
 // The prizes that this browser has won, which outlast a reload.
 import json { Json }
 import storage
+import ./rules/performance { Performance }
 import ./rules/tale { Prize }
 import ./rules/tales { tales }
 
@@ -15,6 +16,8 @@ pub fn has_won(prize: Prize) -> Bool { @shelf.value.prizes.has(prize) }
 
 pub fn first_unwon() -> Int? { tales.find_where(tale => not has_won(tale.prize)) }
 
-pub fn award(prize: Prize) {
+pub fn award(prize: Prize, won_in: Performance) {
+  proved require won_in.prize_won() == some(prize)
+
   @shelf.change(it => if not it.prizes.has(prize) { it.prizes.push(prize) })
 }

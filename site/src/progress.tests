@@ -83,3 +83,20 @@ test "a save that can't be read starts from the first tale" {
   tab.reload()
   expect tally(tab) == ["0/7"] and tab.is_visible("Tale 1: The Wolf and the Toll")
 }
+
+test "a walk that's watched earns its prize as the curtain falls, and not before" {
+  tab = open_tab("/")
+  fail_well(tab)
+  press(tab, ["Send Pip out", "Pause"])
+  for _ in 0..8 { tab.click("Next") }
+  expect narration(tab) == "Pip skipped over the bridge." and tally(tab) == ["0/7"]
+  tab.click("Play")
+  wait(1m)
+  expect tab.is_visible("Happily ever after") and tally(tab) == ["1/7"]
+}
+
+test "a walk that's cut short earns nothing" {
+  tab = open_tab("/")
+  play(tab, "Drop the cheese", "Drop the coin")
+  expect tab.is_visible("That’s not how the story goes") and tally(tab) == ["0/7"]
+}

@@ -118,7 +118,7 @@ pub fn skip_to_end() {
 
 fn follow_pip() {
   @peek = none
-  if @phase == :curtain and @journey.ending == :all_home { progress.award(@tale.prize) }
+  if @performance.prize_won() is some(prize) { progress.award(prize, @performance) }
 }
 
 task walk_the_youngest {

@@ -3,8 +3,8 @@
 import ./elders { Move, Telling }
 import ./scene { Scene, nothing_undone }
 import ./tableau { Tableau, all_but }
-import ./tale { Tale, are_ordinary, failures_in }
-import ./things { plain }
+import ./tale { Prize, Tale, are_ordinary, failures_in }
+import ./things { Elder, plain }
 import ./youngest { Beat, Journey }
 
 pub type Phase = prologue | choosing | enchanted | watching(beat: Int) | curtain
@@ -129,6 +129,19 @@ fn road_after(left_behind: [Scene], played: [Beat]) -> List<Scene> {
   var scenes: List<Scene> = left_behind
   for beat in played { scenes[beat.at] = beat.scene }
   scenes
+}
+
+// A prize is won when the curtain falls on a happy ending, and at no other time.
+pub fn Performance.prize_won(self) -> Prize? {
+  claim (result is not none) == (@phase == :curtain and @tale.is_won_by(@moves))
+  claim if result is some(prize) { prize == @tale.prize }
+
+  // So nobody has a prize for a tale in which they were shown an elder still under a spell.
+  claim if result is not none {
+    every elder: Elder { @tableau().rescued.has(elder) }
+  }
+
+  if @phase == :curtain and @journey().ending == :all_home { @tale.prize } else { none }
 }
 
 // Sends out whoever is next.
