@@ -9,14 +9,14 @@ import ./words/story
 // The stops are numbered from 0. Home comes before them, and the prize comes after.
 pub const home = -1
 
-pub var tale_index = progress.first_unwon() else 0
-var performance = Performance(tales[@tale_index])
+var performance = Performance(tales[progress.first_unwon() else 0])
 pub var is_paused = false
 
 // A stop that the player has turned the tree to, away from the action.
 var peek: Int? = none
 
 pub live tale = @performance.tale
+pub live tale_index = tales.find(@tale) else panic("only the listed tales are opened")
 pub live moves = @performance.moves
 pub live phase = @performance.phase
 pub live telling = @performance.telling()
@@ -68,7 +68,6 @@ pub live narration: Text = match @phase {
 }
 
 pub fn open_tale(index: Int) {
-  @tale_index = index
   @performance = Performance(tales[index])
   @peek = none
 }
