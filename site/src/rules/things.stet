@@ -17,6 +17,9 @@ pub table Thing | noun: Str          | is_food: Bool | is_heavy: Bool {
   beanstalk     | "beanstalk"        | false         | true
 }
 
+// The page's rules name these two as all that can't be pocketed.
+claim every thing: Thing { thing.is_heavy == (thing is :stone | :beanstalk) }
+
 pub table Elder | title: Str {
   agnes         | "Agnes"
   bruno         | "Bruno"

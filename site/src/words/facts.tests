@@ -1,4 +1,5 @@
-import ../rules/things { Item, plain }
+import ../rules/tales { playings, tales }
+import ../rules/things { Item, Thing, plain }
 
 const river = Scene {
   place: :river,
@@ -40,4 +41,33 @@ test "a scene after both elders have been at it" {
 test "the angry ask for nothing, but still have their gift" {
   expect about_folk(Folk { ..river.folk, is_angry: true })
     == "The troll is angry, and bars the way for good, and offers a key to anyone who’ll listen."
+}
+
+test "a card names just the thing that the land needs" {
+  place = Place.all[each(0..Place.all.size)]
+  named = Thing.all.filter(thing => (obstacle(place) else "").contains("a {thing.noun}"))
+  expect named == if place.needs is some(needed) { [needed] } else { [] }
+}
+
+// What's left of a scene without the one thing that a card leaves out: the wish of the angry, which
+// can never be granted.
+fn what_matters(take scene: Scene) -> Scene {
+  if scene.folk.is_angry { scene.folk.wish = none }
+  scene
+}
+
+// Otherwise Pip could act on something that the player was never shown.
+test "however a tale is played, a stop can't change without its card changing" {
+  tale = tales[each(0..7)]
+  var scenes = Set<(Int, Scene)>()
+  for moves in playings(tale.begin(), 0) + playings(tale.begin(), 1) + playings(tale.begin(), 2) {
+    telling = tale.after(moves) else panic("a move isn't allowed")
+    for at, scene in telling.road { scenes.add((at, what_matters(scene))) }
+    for beat in tale.journey(telling).beats { scenes.add((beat.at, what_matters(beat.scene))) }
+  }
+
+  var shown = Map<(Int, List<Text>), Scene>()
+  for (at, scene) in scenes {
+    expect shown.get_or_insert((at, facts(scene)), scene) == scene
+  }
 }
