@@ -16,7 +16,10 @@ pub var is_paused = false
 var peek: Int? = none
 
 pub live tale = @performance.tale
-pub live tale_index = tales.find(@tale) else panic("only the listed tales are opened")
+
+pub live tale_index = tales.find_where(listed => listed.prize == @tale.prize)
+  else panic("only the listed tales are opened")
+
 pub live moves = @performance.moves
 pub live phase = @performance.phase
 pub live telling = @performance.telling()
