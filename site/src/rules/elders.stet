@@ -180,8 +180,20 @@ pub fn Telling.play(edit self, move: Move) {
   }
 }
 
+// Whether an item is anywhere that an elder could have put it.
+pub spec fn Telling.holds(self, item: Item) -> Bool {
+  @pack.has(item)
+    or @spellbound.has(item)
+    or (any scene in @road { scene.items.has(item) or scene.used_up.has(item) })
+}
+
 // What an elder has been turned into, wherever they've got to since.
 pub fn Telling.form_of(self, elder: Elder) -> Item? {
+  claim if result is some(form) { form.elder == some(elder) and @holds(form) }
+  claim if result is none {
+    every item: Item { item.elder != some(elder) or not @holds(item) }
+  }
+
   everything = @road.flat_map(scene => scene.items + scene.used_up) + @pack + @spellbound
   everything.first_where(item => item.elder == some(elder))
 }

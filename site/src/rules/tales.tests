@@ -1,5 +1,6 @@
 import ./elders { Move, Telling }
 import ./habits { Habit }
+import ./things { Elder }
 import ./youngest { Ending }
 
 // Every way to play on from here, until `elders` more have failed.
@@ -85,4 +86,16 @@ test "each displayed habit comes into play in some telling of its tale" {
   }
 
   expect seen == Set.of(tale.habits)
+}
+
+// The rescue takes away everything that bears an elder's name, so no tale may start with any.
+test "however a tale is played, each elder ends up in just one place" {
+  tale = tales[each(0..7)]
+  for moves in playings(tale.begin(), 2) {
+    telling = tale.after(moves) else panic("a move isn't allowed")
+    everything = telling.road.flat_map(scene => scene.items + scene.used_up) + telling.spellbound
+    for elder in Elder.all {
+      expect everything.count(item => item.elder == some(elder)) == 1
+    }
+  }
 }
