@@ -1,0 +1,58 @@
+// That the page shows what the rules worked out, at every step of each tale's answer.
+import test_tabs { BrowserTab, css, open_tab }
+import ./playing { card, held_by, narration, press }
+import ./rules/elders { Telling }
+import ./rules/scene { Scene }
+import ./rules/tales { tales }
+import ./rules/things { Item }
+import ./words/facts { facts }
+import ./words/story
+
+with test_tabs
+
+fn expect_cards(tab: BrowserTab, road: [Scene]) {
+  expect tab.count(css(".stop")) == road.size
+  for at, scene in road { expect card(tab, at + 1) == facts(scene) }
+}
+
+fn expect_choices(tab: BrowserTab, telling: Telling) {
+  offered = tab.texts(css(".errands button")) + tab.texts(css(".failure span"))
+  allowed = telling.moves().map(move => story.command(move, telling.road[telling.at]))
+  expect offered.sorted() == allowed.sorted()
+}
+
+fn expect_basket(tab: BrowserTab, basket: [Item]) {
+  names = basket.map(item => Text(item.elder?.title else item.thing.noun))
+  expect held_by(tab, 3) == if names.is_empty() { ["has an empty basket"] } else { names }
+}
+
+test "the buttons, the cards and the basket keep step with a tale from first to last" {
+  set_time_limit(120s)
+  tale = tales[each(0..7)]
+  tab = open_tab("/")
+  press(tab, ["Tales", tale.title, "Send Agnes out"])
+
+  var telling = tale.begin()
+  for move in tale.answer {
+    expect_choices(tab, telling)
+    tab.click(story.command(move, telling.road[telling.at]))
+    telling.play(move)
+    expect_cards(tab, telling.road)
+    if move is :blunder(_) { tab.click("Send {telling.elder?.title else "Pip"} out") }
+  }
+
+  tab.click("Pause")
+  var road: List<Scene> = copy telling.road
+  for beat in tale.journey(telling).beats {
+    road[beat.at] = beat.scene
+    expect narration(tab) == story.tell_beat(beat)
+    expect_cards(tab, road)
+    expect_basket(tab, beat.basket)
+    expect tab.texts(css(".habits [aria-current]"))
+      == if beat.event is :acts(act) { [Text(act.habit.words)] } else { [] }
+    expect tab.count(css(".failure")) == 0 and not tab.is_visible("Undo")
+    tab.click("Next")
+  }
+
+  expect tab.is_visible("Happily ever after")
+}
