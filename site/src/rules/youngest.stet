@@ -94,6 +94,7 @@ pub spec fn leads_to(now: Beat, next: Beat) -> Bool {
     })
 }
 
+// Whether one of these items is this elder.
 pub spec fn lists(items: [Item], elder: Elder) -> Bool {
   opaque
 
@@ -119,6 +120,7 @@ fn visit(habits: Habits, at: Int, left_behind: Scene, edit basket: List<Item>) -
     and last.basket == basket
     and (last.event == :passes or ends_the_walk(last.event))
 
+  // An elder only joins the list of what's used up by being eaten or given away.
   claim every elder: Elder {
     result.any(beat => lists(beat.scene.used_up, elder))
       == (lists(left_behind.used_up, elder)
@@ -129,6 +131,8 @@ fn visit(habits: Habits, at: Int, left_behind: Scene, edit basket: List<Item>) -
   var beats: List<Beat> = [Beat { at, event: :arrives, scene, basket }]
   for tried, habit in habits {
     invariant beats.last() is some(last) and last.scene == scene and last.basket == basket
+
+    // Whatever comes next, the habits are kept if it keeps those that are still to try.
     invariant every rest: List<Beat> {
       keeps_habits(habits, beats + rest)
         == keeps_habits(habits[tried..], [beats[beats.size - 1]] + rest)
@@ -192,6 +196,7 @@ pub fn set_out(habits: Habits, road: [Scene], take basket: List<Item>) -> Journe
     result.beats.last() is some(last) and last.at == at and ends_the_walk(last.event)
   }
 
+  // A walk to the prize ends as Pip passes the last stop.
   claim if result.ending is not :stopped(_) and result.beats.last() is some(last) {
     last.at == road.size - 1 and last.event == :passes
   }
