@@ -16,26 +16,41 @@ It's written in Stet, whose pages are experimental, and needs Node 22.15 or late
 ## The rules that it keeps
 
 **Pip acts only on the displayed habits, and on what's present.**
-- Proved: each of Pip's acts comes from one of the tale's three habits. A habit that's tried acts exactly when the scene or the basket holds what prompts it, and otherwise changes nothing.
-- Tested: what each habit then does, that they're tried in order, that the road ahead makes no difference, and that the page displays those same habits.
+- Proved: at each stop Pip tries the tale's three habits in order. Each one that the scene or the basket prompts when its turn comes is acted on once, and does just what its words say. A fatal one ends the walk, and otherwise Pip tries the way on. Nothing else happens there.
+- Proved: Pip starts at the first stop with the tale's basket, takes the stops in order, and comes to each with the basket that left the last.
+- Tested: that each tale displays its own habits in those words, that no stop can change in a way that matters without its card changing, and that the road ahead makes no difference.
 
 **What the elders move, use up or anger stays that way.**
-- Proved: no move or habit calms the angry, mends the broken or takes anything off a stop's list of what was used up. An elder's move changes no other stop. What's pocketed leaves the ground, what's dropped lies there and what's spent is used up. Pip finds each stop just as it is on the road that Pip is given.
-- Tested: that Pip is given the road that the elders left, and that no habit makes or loses a thing.
+- Proved: no move or habit calms the angry, mends the broken, shifts what's too heavy or takes anything off a stop's list of what was used up. A stop keeps its place, its fixture, its spell and who lives there. Nothing is ever lost, and nothing is made but a failed elder's enchanted form.
+- Proved: an elder's move changes no other stop. Pocketing takes just the one thing. A failure keeps all that lay there, and adds whatever fell and then the elder.
+- Proved: Pip finds each stop just as the elders left it. But for a rescue, the road that's handed to the cards and the stage has each stop as Pip last left it, or as the elders did if Pip hasn't come to it, and the basket as Pip last had it.
+- Tested: that replaying the stored moves gives the same road as making them one by one, and that the cards and the basket on the page keep step, all through each tale's answer.
 
 **Each tale has a pair of failures that works.**
 - Checked in every build: each tale's answer is played, and the build stops if it doesn't win.
 - Tested, by trying every way to play: Pip never wins with fewer than two failures, and from one to four pairs work in each tale. All seven are also won through the page's buttons.
 
-**The elders always fail, and a win is a real one.**
-- Proved: an elder always has a failure to choose, a turn ends in no other way, and no elder gets past the last stop. Pip only reaches the prize by passing every stop with its way open. The ending is never the happy one if an elder is listed as used up at any of them.
-- Tested: what opens or bars each way, that an elder whom Pip eats or gives away is listed as used up, and that a good walk does get the happy ending.
+**The elders always fail, and then Pip walks alone.**
+- Proved: the moves listed for an elder are exactly those that the rules allow, and a failure is always among them. A turn ends in no other way, and no elder gets past the last stop. Agnes fails once and then Bruno does, and Pip only sets out after that.
+- Proved: a move is only stored while an elder is choosing, and if it's allowed, so none is made once Pip has set out. Stored moves are never changed, but only taken back from the end.
+- Checked each time that they're replayed, and tested with presses in any order: the stored moves are all still allowed.
+- Tested: that the buttons offer the listed moves, all through each tale's answer.
+
+**A win is a real one, and a good walk wins.**
+- Proved: Pip passes a stop exactly when no habit was fatal there, no folk bar the way, and the land needs nothing, has a whole bridge or has what it needs to hand. Pip reaches the prize exactly when every stop is passed. Otherwise the ending names the stop where Pip was stopped.
+- Proved: an elder is rescued exactly when Pip reaches the prize, unless they were spent by the other, or eaten or given away by Pip. The ending is the happy one exactly when both are rescued.
+- Proved: a tale's prize counts as won exactly when the curtain falls on its happy ending. No handler can award it without a performance that has won it, and nothing else saves to the list of prizes.
+- Tested: that a prize which is won does get awarded, whether the walk is watched or skipped, and that it's saved and counted once.
 
 **No elder is shown as both rescued and enchanted, and a rescue takes nothing else.**
-- Proved: an elder is rescued exactly when Pip reaches the prize and no stop lists them as used up. A rescue takes the rescued out of the basket and off the ground at every stop, and changes nothing else about either. With nobody rescued, it changes nothing at all.
-- Tested: that the page shows this rescue, and not before Pip's last step is over, that Story still tells of the spells, and that a retelling starts with no rescue. Every way to reach a prize is played through the page's buttons, and the basket, the cards and the stage are read back.
+- Proved: nobody is rescued until Pip's last step is over. A rescue takes the rescued out of the basket and off the ground at every stop, and changes nothing else about either. With nobody rescued, it changes nothing at all.
+- Tested: that the page shows this rescue, that Story still tells of the spells, and that a retelling starts with no rescue. Every way to reach a prize is played through the page's buttons, and the basket, the cards and the stage are read back.
 
-The words, the drawings and the saved prizes are only tested. The tests read back what's drawn, but how it looks was checked by eye, and the music has been run without being heard.
+### Where the proofs stop
+
+- They're about the values that the views are given. Which button calls what, the pace of the walk, the words and the drawings are only tested. The tests read back what's drawn, but how it looks was checked by eye, and the music has been run without being heard.
+- They take the tales as given, and the tables of what's food and what each place needs. Tests count every way to play by its ending, and compare each place's need with its card.
+- They say nothing of a call that panics, as replaying a move that isn't allowed would. The two about awarding a prize also rest on Stet's experimental model of a page.
 
 ## Where the brief was silent
 
@@ -46,13 +61,13 @@ The words, the drawings and the saved prizes are only tested. The tests read bac
 
 ## The code
 
-It's all in site/src.
+It's all in site/src, apart from proofs/, where `stet prove` saves the proofs that took a long search.
 
 | | |
 |-|-|
-| rules/ | The game and its claims, with no vars or views. The tales are in tales.stet. |
+| rules/ | The game and its claims, with no vars or views. The tales are in tales.stet, and performance.stet has how far one has been played. |
 | words/ | Turns scenes, moves and Pip's walk into sentences. |
-| show.stet | The state of the performance, worked out from the list of moves. |
+| show.stet | Holds the performance that's on, and where the player is looking. |
 | stage/ | The theater. The tree is SVG pages, stood up and turned by CSS. |
 | art/ | The drawings. |
 | views/ | The cards and leaflets round the stage. |
