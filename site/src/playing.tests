@@ -1,5 +1,8 @@
 // Steps that the page tests share.
 import test_tabs { BrowserTab, css }
+import ./rules/elders { Move }
+import ./rules/tale { Tale }
+import ./words/story
 
 pub fn press(tab: BrowserTab, labels: [Str]) {
   for label in labels { tab.click(label) }
@@ -27,6 +30,16 @@ pub fn send_elders(tab: BrowserTab, agnes: Str, bruno: Str) {
 pub fn play(tab: BrowserTab, agnes: Str, bruno: Str) {
   send_elders(tab, agnes, bruno)
   press(tab, ["Send Pip out", "Skip to the end"])
+}
+
+// Makes the moves by their buttons, and sends out whoever is next after each failure.
+pub fn make_moves(tab: BrowserTab, tale: Tale, moves: [Move]) {
+  var telling = tale.begin()
+  for move in moves {
+    tab.click(story.command(move, telling.road[telling.at]))
+    telling.play(move)
+    if move is :blunder(_) { tab.click("Send {telling.elder?.title else "Pip"} out") }
+  }
 }
 
 // In the first tale, these leave Pip ready to set out on a road that works.

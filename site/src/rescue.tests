@@ -1,13 +1,12 @@
 // What the page shows of the elders once Pip's walk is over.
 import test_tabs { BrowserTab, css, open_tab, wait }
-import ./playing { card, drawn, fail_well, held_by, narration, play, press, send_elders }
-import ./rules/elders { Move, Telling }
+import ./playing {
+  card, drawn, fail_well, held_by, make_moves, narration, play, press, send_elders,
+}
 import ./rules/scene { Scene }
-import ./rules/tale { Tale }
 import ./rules/tales { playings, tales }
 import ./rules/things { Elder }
 import ./words/facts { facts }
-import ./words/story
 
 with test_tabs
 
@@ -110,18 +109,6 @@ test "no spell is broken when Pip is stopped" {
   expect cast(tab) == [["is a goose"], ["is a goose"], ["cheese", "Agnes", "Bruno"]]
 }
 
-// Makes the moves by their buttons, and skips to the end of Pip's walk.
-fn perform(tab: BrowserTab, tale: Tale, moves: [Move]) {
-  var telling = tale.begin()
-  for move in moves {
-    tab.click(story.command(move, telling.road[telling.at]))
-    telling.play(move)
-    if move is :blunder(_) { tab.click("Send {telling.elder?.title else "Pip"} out") }
-  }
-
-  tab.click("Skip to the end")
-}
-
 // With the prize won, an elder is either rescued or used up. So only ordinary things can be left
 // in the basket or on the ground, and all of those have to be.
 test "however the prize is reached, the page shows all that Pip left but the rescued" {
@@ -133,7 +120,8 @@ test "however the prize is reached, the page shows all that Pip left but the res
   for moves in playings(tale.begin(), 2) {
     journey = tale.journey(tale.after(moves) else panic("a move isn't allowed"))
     if journey.ending is :stopped(_) { continue }
-    perform(tab, tale, moves)
+    make_moves(tab, tale, moves)
+    tab.click("Skip to the end")
 
     passings = journey.beats.filter(beat => beat.event == :passes)
     kept = passings[passings.size - 1].basket.filter(item => item.elder is none)

@@ -1,5 +1,9 @@
-import test_tabs { BrowserTab, css, open_tab, wait }
-import ../playing { fail_well, narration, send_elders }
+import test_tabs { BoundingBox, BrowserTab, css, open_tab, wait }
+import ../playing { fail_well, make_moves, narration, press, send_elders }
+import ../rules/elders { Move }
+import ../rules/tale { Tale }
+import ../rules/tales { playings, tales }
+import ../rules/youngest { Journey }
 
 with test_tabs
 
@@ -34,4 +38,49 @@ test "pressing Pause just as the curtain falls doesn't throw away the ending" {
   wait(2s)
   press_blindly(tab)
   expect tab.texts(css(".prompt h2")) == ["Happily ever after"]
+}
+
+fn walk_after(tale: Tale, moves: [Move]) -> Journey {
+  tale.journey(tale.after(moves) else panic("a move isn't allowed"))
+}
+
+// For each kind of ending, the way to it on which Pip carries the most. A full basket takes more
+// room, and so moves the prompter's card the furthest.
+fn fullest_walks(tale: Tale) -> List<List<Move>> {
+  walks = playings(tale.begin(), 2).map(moves => (moves, walk_after(tale, moves)))
+  by_ending = [
+    walks.filter(((_, walk)) => walk.ending == :all_home),
+    walks.filter(((_, walk)) => walk.ending is :prize_without(_)),
+    walks.filter(((_, walk)) => walk.ending is :stopped(_)),
+  ]
+
+  by_ending.filter_map(alike => {
+    alike.max_by(((_, walk)) => walk.beats.map(beat => beat.basket.size).max() else 0)?.0
+  })
+}
+
+// The curtain falls with no warning, and none of its choices can be undone.
+test "no button at the curtain is where one was during Pip's walk" {
+  set_time_limit(120s)
+  (width, height) = each((1280, 800), (870, 560), (740, 360), (390, 800), (320, 568))
+  tale = tales[5]  // It has all three kinds of ending.
+  tab = open_tab("/")
+  tab.resize(width, height)
+  tab.set_frame_rate(4)
+  press(tab, ["Tales", tale.title, "Send Agnes out"])
+  for moves in fullest_walks(tale) {
+    make_moves(tab, tale, moves)
+    tab.click("Pause")
+    var pressed = List<BoundingBox>()
+    for _ in walk_after(tale, moves).beats {
+      pressed.extend(tab.bounding_boxes(css(".prompt button")))
+      tab.click("Next")
+    }
+
+    for button in tab.bounding_boxes(css(".prompt button")) {
+      expect pressed.filter(earlier => earlier.overlaps(button)) == []
+    }
+
+    tab.click("Tell it again")
+  }
 }
