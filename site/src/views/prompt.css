@@ -8,7 +8,7 @@ button { font-size: 1rem; }
 .errands { flex-direction: row-reverse; }
 .errands .primary { order: -1; }
 .errands button, .buttons button { flex: 1 1 auto; }
-.buttons, .prompt > .primary { margin-top: auto; }
+.buttons:not(.pace), .prompt > .primary { margin-top: auto; }
 .dead-end { order: -1; flex: 1 1 100%; color: var(--faded-ink); font-style: italic; }
 
 .failures { display: grid; grid-template-columns: repeat(auto-fill, minmax(min(18rem, 100%), 1fr)); gap: 0.3rem; }
@@ -31,4 +31,9 @@ button { font-size: 1rem; }
 .portrait { align-self: center; width: clamp(4.5rem, 100vh - 36rem, 10rem); margin-block: auto; stroke-width: 1.6; }
 .fates { display: flex; justify-content: center; gap: 1rem; margin-block: auto; }
 
-@media (max-width: 860px) { .portrait { display: none; } }
+@media (max-width: 860px) {
+  .portrait { display: none; }
+
+  /* An ending keeps its picture, which holds its buttons clear of where the walk's were. */
+  .fates .portrait { display: block; width: 4.5rem; }
+}

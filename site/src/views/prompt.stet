@@ -117,18 +117,20 @@ view PrizePortrait() {
 
 view Watching() {
   <h2>"Pip walks alone"</h2>
-  <ol class="walk" aria-label="Pip’s latest steps">
-    for i in max(show.lines.size - min(show.beats.size, 4), 0)..show.lines.size {
-      <li>{show.lines[i]}</li>
-    }
-  </ol>
-  <div class="buttons">
+
+  // The curtain's buttons are at the foot of the card, where a late press on these can't hit them.
+  <div class="buttons pace">
     <button autofocus on.click={show.toggle_pause()}>
       if show.is_paused { "Play" } else { "Pause" }
     </button>
     <button on.click={show.next_beat()}>"Next"</button>
     <button on.click={show.skip_to_end()}>"Skip to the end"</button>
   </div>
+  <ol class="walk" aria-label="Pip’s latest steps">
+    for i in max(show.lines.size - min(show.beats.size, 4), 0)..show.lines.size {
+      <li>{show.lines[i]}</li>
+    }
+  </ol>
 }
 
 view Curtain() {
@@ -137,7 +139,7 @@ view Curtain() {
 
 view HappyEnding() {
   <h2>"Happily ever after"</h2>
-  <PrizePortrait/>
+  <div class="fates"><PrizePortrait/></div>
   if progress.tales_won == tales.size {
     <p>"That’s all seven prizes. Pip is the toast of the kingdom, and only you two know why."</p>
   } else {

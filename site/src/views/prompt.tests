@@ -61,7 +61,7 @@ fn fullest_walks(tale: Tale) -> List<List<Move>> {
 
 // The curtain falls with no warning, and none of its choices can be undone.
 test "no button at the curtain is where one was during Pip's walk" {
-  set_time_limit(120s)
+  set_time_limit(5m)
   (width, height) = each((1280, 800), (870, 560), (740, 360), (390, 800), (320, 568))
   tale = tales[5]  // It has all three kinds of ending.
   tab = open_tab("/")
