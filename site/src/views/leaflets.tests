@@ -1,5 +1,5 @@
 import test_tabs { css, open_tab, wait }
-import ../playing { fail_well, narration, press }
+import ../playing { fail_well, narration, play, press }
 
 with test_tabs
 
@@ -19,6 +19,24 @@ test "hints come one at a time, and then the answer" {
   ]
   press(tab, ["Close", "Tales", "The Stepping Stone", "Hint"])
   expect tab.count(css(".hint")) == 1 and tab.count(css(".answer")) == 0
+}
+
+test "the hints don't rule out a win in which Bruno gets through the cave" {
+  tab = open_tab("/")
+  press(tab, ["Tales", "A Fair Exchange"])
+  play(
+    tab,
+    "Walk on, Walk on, Drop the candle",
+    "Walk on, Walk on, Walk on, Pocket the cheese, Swing the signpost off its nail",
+  )
+  expect tab.is_visible("Happily ever after")
+  tab.click("Story")
+  expect tab.has_text(css(".storybook"), "Pip came to the meadow. Pip swapped the coin")
+
+  press(tab, ["Close", "Hint", "Another hint"])
+  expect tab.count(css(".hint")) == 2
+  expect not tab.has_text(css(".hint"), "must still have the coin")
+  expect not tab.has_text(css(".hint"), "Only Agnes")
 }
 
 test "the storybook tells only what has happened" {
