@@ -6,7 +6,7 @@ import ./tales { playings, tales }
 import ./things { Elder, Item, Thing, plain }
 import ./youngest { Beat }
 
-// Of each pair, the first is Agnes's and the second is Bruno's. The stops are numbered from 0.
+// Agnes's failure comes first, and `left` is the road as the elders left it. Stops count from 0.
 data Win { failures: List<Move>, failed_at: List<Int>, left: List<Scene>, beats: List<Beat> }
 
 fn win_by(tale: Tale, moves: [Move]) -> Win {
@@ -46,9 +46,7 @@ fn Win.bears_out(self, sentence: Str) -> Bool? {
       @failures.all(move => move is not :blunder(:drop(_) | :spend(_)))
     "Pip won’t carry her, so where must she end up?" =>
       @left[2].items.has(Item { thing: :candle, elder: :agnes })
-    "Pip must still have the coin at the orchard, and must leave the cave with a key" =>
-      @takes_past(0, :coin) and @takes_past(2, :key)
-    "Only Agnes can get through the dark to the signpost" => @failed_at[1] <= 2
+    "Pip must leave the cave with a key" => @takes_past(2, :key)
     "The fox must have a real goose, and Pip will give a second one to the giant, even if it’s family" =>
       @beats.any(beat => beat.at == 1 and beat.scene.used_up == [plain(:goose)])
     "The river and the cliff each need one of you" => @failed_at.sorted() == [2, 4]

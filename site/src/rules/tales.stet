@@ -163,8 +163,8 @@ const fair_exchange = Tale {
     Scene { place: :gate, spell: :frog, folk: Folk { who: :owl } },
   ],
   hints: [
-    "Pip must still have the coin at the orchard, and must leave the cave with a key. Pocket whatever would tempt a swap.",
-    "Only Agnes can get through the dark to the signpost. Bruno would make a handsome key.",
+    "The coin would buy Pip a candle at the orchard. Pip must leave the cave with a key. Pocket whatever would tempt a swap.",
+    "Agnes’s candle would get her through the dark to the signpost. Bruno would make a handsome key.",
   ],
   answer: [
     :pocket(plain(:ball)), :walk_on, :walk_on, :walk_on, :pocket(plain(:cheese)), :blunder(:smash),
