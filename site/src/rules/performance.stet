@@ -19,6 +19,8 @@ pub type Performance {
 }
   // No move comes after the second failure.
   claim @moves.is_empty() or failures_in(@moves[..@moves.size - 1]) < 2
+  // However many moves are taken back, those that are left are all still allowed.
+  claim every kept in 0..=@moves.size { can_be_replayed(@tale, @moves[..kept]) }
   // The player only chooses while an elder has yet to fail, and Pip only walks once both have.
   claim match @phase {
     :prologue => @moves.is_empty()
@@ -38,6 +40,10 @@ pub type Performance {
           and @moves == old @moves + [move]
           and (old self).telling().allows(move)))
   }
+
+spec fn can_be_replayed(tale: Tale, moves: [Move]) -> Bool {
+  if tale.after(moves) returns telling { telling is not none }
+}
 
 spec fn has_beat(tale: Tale, moves: [Move], beat: Int) -> Bool {
   if tale.after(moves) returns some(telling) {
@@ -156,12 +162,25 @@ pub fn Performance.send_out(edit self) {
   @phase = if @telling().elder is none { :watching(0) } else { :choosing }
 }
 
+// It's none if the move isn't allowed.
+spec fn with_move(before: Telling, move: Move) -> Telling? {
+  if not before.allows(move) { return none }
+  var telling = before
+  telling.play(move)
+  telling
+}
+
 pub fn Performance.play(edit self, move: Move) {
   claim if old @phase == :choosing and (old self).telling().allows(move) {
     @moves == old @moves + [move]
       and @phase == if move is :blunder(_) { Phase.enchanted } else { :choosing }
   } else {
     self == old self
+  }
+
+  // Though the road is worked out afresh from all the moves, just this one has happened to it.
+  claim if old @phase == :choosing and with_move((old self).telling(), move) is some(next) {
+    if @tale.after(@moves) returns replayed { replayed == some(next) }
   }
 
   if @phase != :choosing or not @telling().allows(move) { return }

@@ -48,6 +48,8 @@ pub fn Tale.begin(self) -> Telling {
 
 // It's none if one of the moves isn't allowed.
 pub fn Tale.after(self, moves: [Move]) -> Telling? {
+  claim if moves.is_empty() { result == some(@begin()) }
+
   // However many moves are made, none undoes what the tale or an earlier move had done.
   claim if result is some(telling) {
     telling.road.size == @road.size
@@ -63,12 +65,10 @@ pub fn Tale.after(self, moves: [Move]) -> Telling? {
     }
   }
 
-  var telling = @begin()
-  for move in moves {
-    if not telling.allows(move) { return none }
-    telling.play(move)
-  }
-
+  last = moves.last() else return @begin()
+  var telling = try @after(moves[..moves.size - 1])
+  if not telling.allows(last) { return none }
+  telling.play(last)
   telling
 }
 
