@@ -4,7 +4,7 @@ A puzzle in a paper theater. In fairy tales the first two siblings always fail, 
 
 Walk Agnes and then Bruno down the road, as a paper tree turns to show each stop. Each of them fails once, by offending someone or by spending, breaking or dropping something, and is turned into a frog, a stone or worse. Then Pip, the youngest, sets out alone on three habits, and you watch whether the mess you left carries Pip to the prize. There are seven tales.
 
-Press a stop's card, or an arrow on the stage, to look along the road. **Rules** has the details, **Hint** gives two nudges and then the answer, and **Story** reads back the tale as you've told it. The browser remembers which tales you've won, but not one that's half told.
+Press a stop's card, or an arrow on the stage, to look along the road. **Rules** has the details, **Hint** gives two nudges and then an answer, and **Story** reads back the tale as you've told it. The browser remembers which tales you've won, but not one that's half told.
 
     stet run --watch    # serves it at http://127.0.0.1:8080
     stet test           # runs the tests, some of them in Chromium
@@ -12,6 +12,10 @@ Press a stop's card, or an arrow on the stage, to look along the road. **Rules**
     stet release        # writes the site to site/dist
 
 It's written in Stet, whose pages are experimental, and needs Node 22.15 or later to build. It has only been tried in Chromium.
+
+## An open question for the owner
+
+Should a half-told tale be kept? Today a reload loses it, and so does picking any tale under **Tales**, even the one that's on, with no warning and no Undo. The brief doesn't say, and a telling is only a dozen or so moves. The page could instead save each tale's moves, or ask before it drops them.
 
 ## The rules that it keeps
 
@@ -24,33 +28,37 @@ It's written in Stet, whose pages are experimental, and needs Node 22.15 or late
 - Proved: no move or habit calms the angry, mends the broken, shifts what's too heavy or takes anything off a stop's list of what was used up. A stop keeps its place, its fixture, its spell and who lives there. Nothing is ever lost, and nothing is made but a failed elder's enchanted form.
 - Proved: an elder's move changes no other stop. Pocketing takes just the one thing. A failure keeps all that lay there, and adds whatever fell and then the elder.
 - Proved: Pip finds each stop just as the elders left it. But for a rescue, the road that's handed to the cards and the stage has each stop as Pip last left it, or as the elders did if Pip hasn't come to it, and the basket as Pip last had it.
-- Tested: that replaying the stored moves gives the same road as making them one by one, and that the cards and the basket on the page keep step, all through each tale's answer.
+- Proved: replaying the stored moves gives the same road as making them one by one.
+- Tested: that the cards and the basket on the page keep step, all through each tale's answer.
 
 **Each tale has a pair of failures that works.**
 - Checked in every build: each tale's answer is played, and the build stops if it doesn't win.
 - Tested, by trying every way to play: Pip never wins with fewer than two failures, and from one to four pairs work in each tale. All seven are also won through the page's buttons.
+- Tested: where a hint says "must", "only" or the like, that's true of every way to win.
 
 **The elders always fail, and then Pip walks alone.**
 - Proved: the moves listed for an elder are exactly those that the rules allow, and a failure is always among them. A turn ends in no other way, and no elder gets past the last stop. Agnes fails once and then Bruno does, and Pip only sets out after that.
-- Proved: a move is only stored while an elder is choosing, and if it's allowed, so none is made once Pip has set out. Stored moves are never changed, but only taken back from the end.
-- Checked each time that they're replayed, and tested with presses in any order: the stored moves are all still allowed.
+- Proved: a move is only stored while an elder is choosing, and if it's allowed, so none is made once Pip has set out. Stored moves are never changed, but only taken back from the end, and those that are left are all still allowed.
 - Tested: that the buttons offer the listed moves, all through each tale's answer.
 
 **A win is a real one, and a good walk wins.**
 - Proved: Pip passes a stop exactly when no habit was fatal there, no folk bar the way, and the land needs nothing, has a whole bridge or has what it needs to hand. Pip reaches the prize exactly when every stop is passed. Otherwise the ending names the stop where Pip was stopped.
 - Proved: an elder is rescued exactly when Pip reaches the prize, unless they were spent by the other, or eaten or given away by Pip. The ending is the happy one exactly when both are rescued.
-- Proved: a tale's prize counts as won exactly when the curtain falls on its happy ending. No handler can award it without a performance that has won it, and nothing else saves to the list of prizes.
+- Proved: a tale's prize counts as won exactly when the curtain falls on its happy ending. No handler can award it without a performance that has won it, and nothing else saves to the list of prizes. Adding a prize to that list keeps the others, and adds no more.
 - Tested: that a prize which is won does get awarded, whether the walk is watched or skipped, and that it's saved and counted once.
 
 **No elder is shown as both rescued and enchanted, and a rescue takes nothing else.**
 - Proved: nobody is rescued until Pip's last step is over. A rescue takes the rescued out of the basket and off the ground at every stop, and changes nothing else about either. With nobody rescued, it changes nothing at all.
 - Tested: that the page shows this rescue, that Story still tells of the spells, and that a retelling starts with no rescue. Every way to reach a prize is played through the page's buttons, and the basket, the cards and the stage are read back.
 
+**A late press on Pause, Next or Skip doesn't throw away the ending.**
+- Tested, for each kind of ending and in five sizes of window: none of the ending's buttons is where one of those three was.
+
 ### Where the proofs stop
 
 - They're about the values that the views are given. Which button calls what, the pace of the walk, the words and the drawings are only tested. The tests read back what's drawn, but how it looks was checked by eye, and the music has been run without being heard.
 - They take the tales as given, and the tables of what's food and what each place needs. Tests count every way to play by its ending, and compare each place's need with its card.
-- They say nothing of a call that panics, as replaying a move that isn't allowed would. The two about awarding a prize also rest on Stet's experimental model of a page.
+- They say nothing of a call that panics, though tests follow every way to play and meet no panic. Those about who may award a prize also rest on Stet's experimental model of a page.
 
 ## Where the brief was silent
 
