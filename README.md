@@ -4,7 +4,7 @@ A puzzle in a paper theater. In fairy tales the first two siblings always fail, 
 
 Walk Agnes and then Bruno down the road, as a paper tree turns to show each stop. Each of them fails once, by offending someone or by spending, breaking or dropping something, and is turned into a frog, a stone or worse. Then Pip, the youngest, sets out alone on three habits, and you watch whether the mess you left carries Pip to the prize. There are seven tales.
 
-Press a stop's card, or an arrow on the stage, to look along the road. **Rules** has the details, **Hint** gives two nudges and then an answer, and **Story** reads back the tale as you've told it. The browser remembers which tales you've won, but not one that's half told.
+Press a stop's card, or an arrow on the stage, to look along the road. **Rules** has the details, **Hint** gives two nudges and then an answer, and **Story** reads back the tale as you've told it. The browser remembers which tales you've won, and where you left each of them.
 
     stet run --watch    # serves it at http://127.0.0.1:8080
     stet test           # runs the tests, some of them in Chromium
@@ -13,9 +13,16 @@ Press a stop's card, or an arrow on the stage, to look along the road. **Rules**
 
 It's written in Stet, whose pages are experimental, and needs Node 22.15 or later to build. It has only been tried in Chromium.
 
-## An open question for the owner
+## What's kept
 
-Should a half-told tale be kept? Today a reload loses it, and so does picking any tale under **Tales**, even the one that's on, with no warning and no Undo. The brief doesn't say, and a telling is only a dozen or so moves. The page could instead save each tale's moves, or ask before it drops them.
+- Each tale keeps its own telling through a change of tale and a reload, with nothing to press: the moves, whose turn it is, and how far Pip has walked. What was taken back stays taken back, and Undo still goes back to the start.
+- A tale opens where it was left, with the tree turned to the action. Pip's walk comes back paused, and an unhappy ending comes back with its buttons.
+- A telling that reached its happy ending is finished, and picking that tale starts it afresh. Otherwise, picking the tale that's on only closes the list.
+- A reload opens the tale that was last on. If that one was finished, or there's none, it opens the first that isn't won.
+- **Tales** marks a tale as "half told" when it has an unfinished telling of at least one move, even if it's also won.
+- Where two tabs are on the same tale, the one that acted last is saved, and each step of Pip's counts as acting. That's the telling that **Tales** marks and opens, but no tab changes what's on stage in another.
+- The tale that was last on is the last that was opened or played in that tab. A tab that has done neither takes the last from any tab.
+- A saved telling that can't be read, or that the rules couldn't have produced, is dropped whole, and its tale starts afresh. If the browser won't save, tellings are kept for as long as the page is open.
 
 ## The rules that it keeps
 
