@@ -61,6 +61,29 @@ pub fn Performance.new(take tale: Tale) -> Performance {
   Performance { tale, moves: [], phase: :prologue }
 }
 
+// Takes up a performance where it was left. It's none if the rules couldn't have led there.
+pub fn Performance.resume(take tale: Tale, take moves: List<Move>, phase: Phase) -> Performance? {
+  claim if result is some(resumed) {
+    resumed.tale == tale and resumed.moves == moves and resumed.phase == phase
+  }
+
+  // Stopping at the first bad move keeps a very long list from ever being replayed.
+  for kept in 0..moves.size {
+    if tale.after(moves[..kept]) is none { return none }
+  }
+
+  telling = try tale.after(moves)
+  is_in_step = match phase {
+    :prologue => moves.is_empty()
+    :choosing => telling.elder is not none
+    :enchanted => moves.last() is some(:blunder(_))
+    :watching(beat) => telling.elder is none and 0 <= beat < tale.journey(telling).beats.size
+    :curtain => telling.elder is none
+  }
+
+  if is_in_step { Performance { tale, moves, phase } } else { none }
+}
+
 pub fn Performance.telling(self) -> Telling {
   claim @tale.after(@moves) == some(result)
 

@@ -52,3 +52,40 @@ test "whatever is pressed, the moves can be played again from the start" (presse
     expect tale.after(performance.moves) is not none
   }
 }
+
+// Every performance that can be reached from this one by pressing on.
+pub fn onward_from(performance: Performance) -> List<Performance> {
+  var next = List<Performance>()
+  for move in performance.telling().moves() {
+    var played = performance
+    played.play(move)
+    next.push(played)
+  }
+
+  var sent = performance, stepped = performance
+  sent.send_out()
+  stepped.next_beat()
+  [performance] + (next + [sent, stepped]).filter(it => it != performance).flat_map(onward_from)
+}
+
+test "a performance can be resumed exactly when some run of presses leads to it" {
+  tale = tales[each(0, 1)]
+  reached = onward_from(Performance(tale))
+  places = Set.of(reached.map(it => (it.moves, it.phase)))
+  phases: List<Phase> = [:prologue, :choosing, :enchanted, :curtain]
+  beats = List.filled_by(20, i => Phase.watching(i - 1))
+
+  // The first tale's moves are tried in the second too, where many aren't allowed.
+  for moves in Set.of((reached + onward_from(Performance(tales[0]))).map(it => it.moves)) {
+    for phase in phases + beats {
+      expect (Performance.resume(tale, moves, phase) is not none) == places.has((moves, phase))
+    }
+  }
+
+  expect reached.all(it => Performance.resume(tale, it.moves, it.phase) == some(it))
+}
+
+test "a performance isn't resumed with a move after the second failure, however many there are" {
+  moves = List.filled(each(3, 200_000), Move.blunder(:offend))
+  expect Performance.resume(tales[0], moves, :enchanted) is none
+}
