@@ -1,9 +1,11 @@
 // The player's part: each elder in turn walks the road, and fails once.
+import json { Json }
 import ./scene { Folk, Scene, as_items, copies, nothing_undone }
 import ./things { Elder, Item, plain, remove_one }
 
 pub type Failure = offend | smash | spend(Item) | drop(Item)
 pub type Move = pocket(Item) | walk_on | blunder(Failure)
+pub Move is Json
 
 pub type Road = List<Scene> where it.size > 0
 

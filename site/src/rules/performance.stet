@@ -1,5 +1,6 @@
 // How far a tale has been played. Only the elders' moves are stored, and the road and the
 // youngest's walk are worked out from them, so what's shown can't drift from the rules.
+import json { Json }
 import ./elders { Move, Telling }
 import ./scene { Scene, nothing_undone }
 import ./tableau { Tableau, all_but }
@@ -8,6 +9,7 @@ import ./things { Elder, plain }
 import ./youngest { Beat, Journey }
 
 pub type Phase = prologue | choosing | enchanted | watching(beat: Int) | curtain
+pub Phase is Json
 
 // A retelling starts from Agnes's turn or from Bruno's.
 pub type FailuresKept = Int where 0 <= it <= 1

@@ -1,4 +1,5 @@
 // The things that can lie on the road or be carried along it.
+import json { Json }
 
 pub table Thing | noun: Str          | is_food: Bool | is_heavy: Bool {
   loaf          | "loaf"             | true          | false
@@ -27,6 +28,7 @@ pub table Elder | title: Str {
 
 // An enchanted elder is an item like any other, and can be carried, given away or eaten.
 pub data Item { thing: Thing, elder: Elder? = none }
+pub Item is Json
 
 pub fn plain(thing: Thing) -> Item { Item { thing } }
 
