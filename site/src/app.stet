@@ -1,3 +1,4 @@
+import ./bookmarks
 import ./progress
 import ./show
 import ./stage/theater { Theater }
@@ -7,8 +8,9 @@ import ./views/menu { Menu }
 import ./views/prompt { Prompt }
 import ./views/road { Road }
 
-// Nothing is saved but by `award`, whose callers have to prove that the prize was won.
-claim never uses Storage.set except [progress.award]
+// Nothing is saved but by `award`, whose callers have to prove that the prize was won, and by
+// `keep`, which is proved never to write to the list of prizes.
+claim never uses Storage.set except [progress.award, bookmarks.keep]
 
 view Page() {
   <main class="light">

@@ -10,6 +10,8 @@ pub fn press(tab: BrowserTab, labels: [Str]) {
 
 pub fn narration(tab: BrowserTab) -> Text { tab.texts(css(".narration")).join("") }
 
+pub fn tally(tab: BrowserTab) -> List<Text> { tab.texts(css("nav small")) }
+
 // What the card of a stop says. They're numbered from 1, as on the page.
 pub fn card(tab: BrowserTab, number: Int) -> List<Text> {
   tab.texts(css(".stop:nth-child({number}) li"))

@@ -17,7 +17,9 @@ fn Shelf.add(edit self, prize: Prize) {
   if not @prizes.has(prize) { @prizes.push(prize) }
 }
 
-live shelf = storage.slot("prizes", Shelf {})
+pub const prizes_key = "prizes"
+
+live shelf = storage.slot(prizes_key, Shelf {})
 
 pub live tales_won = tales.count(tale => has_won(tale.prize))
 

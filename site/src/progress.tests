@@ -1,9 +1,7 @@
-import test_tabs { BrowserTab, css, open_tab, wait }
-import ./playing { fail_well, narration, play, press }
+import test_tabs { css, open_tab, wait }
+import ./playing { fail_well, narration, play, press, tally }
 
 with test_tabs
-
-fn tally(tab: BrowserTab) -> List<Text> { tab.texts(css("nav small")) }
 
 test "all seven tales can be won from the page, one after another" {
   tab = open_tab("/")

@@ -1,7 +1,10 @@
 // The performance that's on, and where the player is looking.
+import ./bookmarks
 import ./progress
+import ./rules/bookmark
 import ./rules/elders { Move }
 import ./rules/performance { FailuresKept, Performance }
+import ./rules/tale { Tale }
 import ./rules/tales { tales }
 import ./rules/things { Elder, Item }
 import ./words/story
@@ -9,8 +12,10 @@ import ./words/story
 // The stops are numbered from 0. Home comes before them, and the prize comes after.
 pub const home = -1
 
-var performance = Performance(tales[progress.first_unwon() else 0])
-pub var is_paused = false
+var performance = reopened(tales[progress.first_unwon() else 0])
+
+// A walk that was under way comes back paused.
+pub var is_paused = true
 
 // A stop that the player has turned the tree to, away from the action.
 var peek: Int? = none
@@ -70,30 +75,34 @@ pub live narration: Text = match @phase {
   else => @lines[@lines.size - 1]
 }
 
+fn reopened(wanted: Tale) -> Performance { bookmark.reopen(wanted, bookmarks.left_in(wanted)) }
+
 pub fn open_tale(index: Int) {
-  @performance = Performance(tales[index])
-  @peek = none
+  if index == @tale_index and not @performance.is_finished() { return }
+  @performance = reopened(tales[index])
+  pause()
+  follow_the_action()
 }
 
 pub fn send_out() {
   @performance.send_out()
   @is_paused = false
-  @peek = none
+  follow_the_action()
 }
 
 pub fn play(move: Move) {
   @performance.play(move)
-  @peek = none
+  follow_the_action()
 }
 
 pub fn take_back() {
   @performance.take_back()
-  @peek = none
+  follow_the_action()
 }
 
 pub fn retell(failures_kept: FailuresKept) {
   @performance.retell(failures_kept)
-  @peek = none
+  follow_the_action()
 }
 
 pub fn look_at(stop: Int) {
@@ -119,8 +128,14 @@ pub fn skip_to_end() {
 }
 
 fn follow_pip() {
-  @peek = none
   if @performance.prize_won() is some(prize) { progress.award(prize, @performance) }
+  follow_the_action()
+}
+
+// Every change to the performance ends with this.
+fn follow_the_action() {
+  @peek = none
+  bookmarks.keep(@performance)
 }
 
 task walk_the_youngest {

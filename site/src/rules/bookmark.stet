@@ -17,3 +17,8 @@ pub fn from_text(tale: Tale, text: Str) -> Performance? {
   bookmark = try json.try_decode<Bookmark>(text)
   Performance.resume(tale, bookmark.moves, bookmark.phase)
 }
+
+// What a tale opens with, given how it was left.
+pub fn reopen(tale: Tale, left: Performance?) -> Performance {
+  if left is some(unfinished) and not unfinished.is_finished() { unfinished } else { Performance(tale) }
+}

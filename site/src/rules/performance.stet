@@ -175,6 +175,13 @@ pub fn Performance.prize_won(self) -> Prize? {
   if @phase == :curtain and @journey().ending == :all_home { @tale.prize } else { none }
 }
 
+// Any other ending can still be retold, so only the happy one finishes a telling.
+pub fn Performance.is_finished(self) -> Bool {
+  claim result == (@phase == :curtain and @tale.is_won_by(@moves))
+
+  @prize_won() is not none
+}
+
 // Sends out whoever is next.
 pub fn Performance.send_out(edit self) {
   claim @moves == old @moves

@@ -1,0 +1,100 @@
+import test_tabs { BrowserTab, css, open_tab, wait }
+import ./playing { card, fail_well, held_by, narration, play, press, tally }
+
+with test_tabs
+
+fn heading(tab: BrowserTab) -> Text { tab.texts(css(".prompt h2")).join("") }
+
+fn make_six_moves_for_the_water(tab: BrowserTab) {
+  press(tab, ["Tales", "The Water of Life", "Send Agnes out", "Pocket the poisoned apple"])
+  press(tab, [
+    "Pocket the coin", "Walk on", "Walk on", "Drop the coin", "Send Bruno out", "Walk on",
+  ])
+}
+
+fn make_agnes_a_stepping_stone(tab: BrowserTab) {
+  press(tab, ["Tales", "The Stepping Stone", "Send Agnes out", "Walk on", "Drop the key"])
+}
+
+test "each tale goes on from where it was left" {
+  tab = open_tab("/")
+  make_agnes_a_stepping_stone(tab)
+  press(tab, ["Tales", "The Wolf and the Toll", "Send Agnes out", "Walk on"])
+  press(tab, ["Tales", "The Stepping Stone"])
+  expect heading(tab) == "Agnes is a stone" and tab.is_visible("Send Bruno out")
+  press(tab, ["Tales", "The Wolf and the Toll"])
+  expect heading(tab) == "Agnes at the wood"
+}
+
+test "picking the tale that's on only closes the list" {
+  tab = open_tab("/")
+  make_six_moves_for_the_water(tab)
+  press(tab, ["Look at the Cliff", "Tales", "The Water of Life"])
+  expect heading(tab) == "Bruno at the crossroads" and tab.count(css("dialog")) == 0
+  expect tab.texts(css(".in-view h3")) == ["5. Cliff"]
+}
+
+test "a tale comes back with the tree turned to the action, and Undo goes back to the start" {
+  tab = open_tab("/")
+  make_six_moves_for_the_water(tab)
+  press(tab, ["Look at the Cliff", "Tales", "A Fair Exchange", "Look at the Gate"])
+  press(tab, ["Tales", "The Water of Life"])
+  expect tab.texts(css(".in-view h3")) == ["2. Crossroads"]
+  for _ in 0..6 { tab.click("Undo") }
+  expect heading(tab) == "Agnes at the orchard" and tab.is_disabled("Undo")
+}
+
+test "Next tale goes on from where that one was left, with Pip's walk paused" {
+  tab = open_tab("/")
+  make_agnes_a_stepping_stone(tab)
+  press(tab, ["Send Bruno out", "Walk on", "Walk on", "Bounce the bed to splinters"])
+  press(tab, ["Send Pip out", "Next", "Next", "Tales", "The Wolf and the Toll"])
+  fail_well(tab)
+  press(tab, ["Send Pip out", "Skip to the end", "Next tale"])
+  wait(1m)
+  expect narration(tab) == "Pip came to the river." and tally(tab) == ["1/7"]
+  tab.click("Play")
+  wait(1m)
+  expect heading(tab) == "Happily ever after" and tally(tab) == ["2/7"]
+}
+
+test "a finished tale starts afresh, whether or not it's the one that's on" {
+  tab = open_tab("/")
+  fail_well(tab)
+  press(tab, ["Send Pip out", "Skip to the end"])
+  if each(true, false) { tab.click("Next tale") }
+  press(tab, ["Tales", "The Wolf and the Toll, won"])
+  expect tab.is_visible("Send Agnes out") and tally(tab) == ["1/7"]
+}
+
+test "an unhappy ending comes back with its buttons" {
+  tab = open_tab("/")
+  play(tab, "Drop the cheese", "Drop the coin")
+  tab.reload()
+  expect heading(tab) == "That’s not how the story goes" and tally(tab) == ["0/7"]
+  tab.click("Retry only Bruno")
+  expect heading(tab) == "Bruno at the meadow" and held_by(tab, 2) == ["coin"]
+  expect card(tab, 1).has("Lying here: a cheese and Agnes the goose.")
+}
+
+test "what a retelling took back stays taken back" {
+  (button, expected) =
+    each(("Retry only Bruno", "Bruno at the meadow"), ("Tell it again", "Agnes at the meadow"))
+
+  tab = open_tab("/")
+  play(tab, "Drop the cheese", "Drop the coin")
+  tab.click(button)
+  tab.reload()
+  expect heading(tab) == expected
+}
+
+test "a walk that was running comes back paused, at the step that it had got to" {
+  tab = open_tab("/")
+  fail_well(tab)
+  tab.click("Send Pip out")
+  wait(4s)
+  expect narration(tab) == "Pip came to the wood."
+  tab.reload()
+  wait(1m)
+  expect narration(tab) == "Pip came to the wood." and tab.is_visible("Play")
+}
