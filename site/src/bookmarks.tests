@@ -1,9 +1,13 @@
 import test_tabs { BrowserTab, css, open_tab, wait }
-import ./playing { card, fail_well, held_by, narration, play, press, tally }
+import ./playing { card, drawn, fail_well, held_by, narration, play, press, send_elders, tally }
 
 with test_tabs
 
 fn heading(tab: BrowserTab) -> Text { tab.texts(css(".prompt h2")).join("") }
+
+fn is_anything_lying_at(tab: BrowserTab, stop: Int) -> Bool {
+  card(tab, stop).any(line => line.starts_with("Lying here"))
+}
 
 fn make_six_moves_for_the_water(tab: BrowserTab) {
   press(tab, ["Tales", "The Water of Life", "Send Agnes out", "Pocket the poisoned apple"])
@@ -97,4 +101,76 @@ test "a walk that was running comes back paused, at the step that it had got to"
   tab.reload()
   wait(1m)
   expect narration(tab) == "Pip came to the wood." and tab.is_visible("Play")
+}
+
+test "a reload opens the tale that was on, and it plays on to its prize" {
+  tab = open_tab("/")
+  make_six_moves_for_the_water(tab)
+  tab.reload()
+  expect tab.is_visible("Tale 7: The Water of Life") and heading(tab) == "Bruno at the crossroads"
+  expect drawn(tab, ".side") == 1 and drawn(tab, ".side.look-crossroads") == 1
+  expect held_by(tab, 2) == ["cheese"] and not is_anything_lying_at(tab, 1)
+  expect card(tab, 3).has("Lying here: a coin and Agnes the stone.")
+  press(tab, ["Walk on", "Walk on", "Walk on", "Shout up the giant’s nose", "Send Pip out"])
+  wait(2m)
+  expect heading(tab) == "Happily ever after" and tally(tab) == ["1/7"]
+}
+
+test "what Undo took back stays taken back" {
+  tab = open_tab("/")
+  make_six_moves_for_the_water(tab)
+  press(tab, ["Tales", "The Water of Life"])
+  tab.reload()
+  expect is_anything_lying_at(tab, 3)
+  press(tab, ["Undo", "Undo"])
+  tab.reload()
+  expect heading(tab) == "Agnes at the river" and not is_anything_lying_at(tab, 3)
+  expect held_by(tab, 1) == ["loaf", "poisoned apple", "coin"]
+}
+
+test "a reload keeps a paused walk, but leaves a finished tale for the first that isn't won" {
+  tab = open_tab("/")
+  fail_well(tab)
+  press(tab, ["Send Pip out", "Pause", "Next", "Next"])
+  tab.reload()
+  wait(1m)
+  expect narration(tab) == "Pip came to the wood." and tab.is_visible("Play")
+  expect tally(tab) == ["0/7"]
+  tab.click("Skip to the end")
+  expect tally(tab) == ["1/7"]
+  tab.reload()
+  expect tab.is_visible("Tale 2: The Stepping Stone")
+  press(tab, ["Tales", "The Wolf and the Toll, won"])
+  expect tab.is_visible("Send Agnes out")
+
+  // It's been begun again, so it's no longer finished.
+  tab.reload()
+  expect tab.is_visible("Tale 1: The Wolf and the Toll") and tab.is_visible("Send Agnes out")
+}
+
+test "the first tale that isn't won also goes on from where it was left" {
+  tab = open_tab("/")
+  press(tab, ["Send Agnes out", "Walk on", "Tales", "The Stepping Stone"])
+  play(tab, "Walk on, Drop the key", "Walk on, Walk on, Bounce the bed to splinters")
+  tab.reload()
+  expect tab.is_visible("Tale 1: The Wolf and the Toll") and heading(tab) == "Agnes at the wood"
+}
+
+test "each tab reloads into its own tale, and a new tab opens the last that was played" {
+  (first, second) = (open_tab("/"), open_tab("/"))
+  make_agnes_a_stepping_stone(first)
+  make_six_moves_for_the_water(second)
+  first.reload()
+  expect heading(first) == "Agnes is a stone"
+  expect heading(open_tab("/")) == "Bruno at the crossroads"
+  first.click("Send Bruno out")
+  expect heading(open_tab("/")) == "Bruno at the orchard"
+}
+
+test "a last tale that can't be read gives way to the first that isn't won" {
+  tab = open_tab("/")
+  tab.store(:local, "prizes", `{"prizes":["bird"]}`)
+  tab.store(:local, "last-on", "spoon")
+  tab.reload()
+  expect tab.is_visible("Tale 2: The Stepping Stone")
 }

@@ -12,7 +12,7 @@ import ./words/story
 // The stops are numbered from 0. Home comes before them, and the prize comes after.
 pub const home = -1
 
-var performance = reopened(tales[progress.first_unwon() else 0])
+var performance = reopened(tale_to_open())
 
 // A walk that was under way comes back paused.
 pub var is_paused = true
@@ -73,6 +73,14 @@ pub live narration: Text = match @phase {
     "{@telling.elder?.title else ""} set out, and came to {story.place_name(@road[0])}."
   :curtain if @journey.ending is not :stopped(_) => story.tell_ending(@tale, @journey.ending)
   else => @lines[@lines.size - 1]
+}
+
+fn tale_to_open() -> Tale {
+  if bookmarks.last_on() is some(last) and bookmarks.left_in(last)?.is_finished() != some(true) {
+    return last
+  }
+
+  tales[progress.first_unwon() else 0]
 }
 
 fn reopened(wanted: Tale) -> Performance { bookmark.reopen(wanted, bookmarks.left_in(wanted)) }

@@ -2,7 +2,7 @@
 import ../show
 
 // The stop that faces the audience. It's a fraction while the tree is between two.
-pub var facing = F64(show.home)
+pub var facing = F64(show.in_view)
 
 pub live is_turning = @facing != F64(show.in_view)
 
