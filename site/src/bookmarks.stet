@@ -6,7 +6,7 @@ import ./rules/tale { Prize, Tale }
 import ./rules/tales { tales }
 
 // Each tale has a key of its own, so another tab's save or a damaged text can't cost the others.
-const key_prefix = "telling/"
+pub const key_prefix = "telling/"
 const last_on_key = "last-on"
 
 fn key_of(prize: Prize) -> Text { "{key_prefix}{prize.name}" }
@@ -14,6 +14,11 @@ fn key_of(prize: Prize) -> Text { "{key_prefix}{prize.name}" }
 // This is looked up each time, since another tab may have played on.
 pub fn left_in(tale: Tale) -> Performance? {
   bookmark.from_text(tale, try Storage.get(:local, key_of(tale.prize)))
+}
+
+// The prizes of the tales that are half told.
+pub fn half_told() -> List<Prize> {
+  tales.filter(tale => left_in(tale) is some(left) and left.is_half_told()).map(tale => tale.prize)
 }
 
 // A tab goes by its own last tale, so that a reload doesn't put it in another tab's.

@@ -1,4 +1,4 @@
-import test_tabs { BrowserTab, css, open_tab, wait }
+import test_tabs { BrowserTab, css, open_tab, role, wait }
 import ./playing { card, drawn, fail_well, held_by, narration, play, press, send_elders, tally }
 
 with test_tabs
@@ -7,6 +7,15 @@ fn heading(tab: BrowserTab) -> Text { tab.texts(css(".prompt h2")).join("") }
 
 fn is_anything_lying_at(tab: BrowserTab, stop: Int) -> Bool {
   card(tab, stop).any(line => line.starts_with("Lying here"))
+}
+
+// The tales that the list marks, which a screen reader has to be told of too.
+fn marked_tales(tab: BrowserTab) -> List<Text> {
+  tab.click("Tales")
+  marked = tab.texts(css("button:has(.half-told) b"))
+  expect tab.texts(css("button[aria-label$=', half told'] b")) == marked
+  tab.click("Close")
+  marked
 }
 
 fn make_six_moves_for_the_water(tab: BrowserTab) {
@@ -24,16 +33,17 @@ test "each tale goes on from where it was left" {
   tab = open_tab("/")
   make_agnes_a_stepping_stone(tab)
   press(tab, ["Tales", "The Wolf and the Toll", "Send Agnes out", "Walk on"])
-  press(tab, ["Tales", "The Stepping Stone"])
+  expect marked_tales(tab) == ["1. The Wolf and the Toll", "2. The Stepping Stone"]
+  press(tab, ["Tales", "The Stepping Stone, half told"])
   expect heading(tab) == "Agnes is a stone" and tab.is_visible("Send Bruno out")
-  press(tab, ["Tales", "The Wolf and the Toll"])
+  press(tab, ["Tales", "The Wolf and the Toll, half told"])
   expect heading(tab) == "Agnes at the wood"
 }
 
 test "picking the tale that's on only closes the list" {
   tab = open_tab("/")
   make_six_moves_for_the_water(tab)
-  press(tab, ["Look at the Cliff", "Tales", "The Water of Life"])
+  press(tab, ["Look at the Cliff", "Tales", "The Water of Life, half told"])
   expect heading(tab) == "Bruno at the crossroads" and tab.count(css("dialog")) == 0
   expect tab.texts(css(".in-view h3")) == ["5. Cliff"]
 }
@@ -42,7 +52,7 @@ test "a tale comes back with the tree turned to the action, and Undo goes back t
   tab = open_tab("/")
   make_six_moves_for_the_water(tab)
   press(tab, ["Look at the Cliff", "Tales", "A Fair Exchange", "Look at the Gate"])
-  press(tab, ["Tales", "The Water of Life"])
+  press(tab, ["Tales", "The Water of Life, half told"])
   expect tab.texts(css(".in-view h3")) == ["2. Crossroads"]
   for _ in 0..6 { tab.click("Undo") }
   expect heading(tab) == "Agnes at the orchard" and tab.is_disabled("Undo")
@@ -119,7 +129,7 @@ test "a reload opens the tale that was on, and it plays on to its prize" {
 test "what Undo took back stays taken back" {
   tab = open_tab("/")
   make_six_moves_for_the_water(tab)
-  press(tab, ["Tales", "The Water of Life"])
+  press(tab, ["Tales", "The Water of Life, half told"])
   tab.reload()
   expect is_anything_lying_at(tab, 3)
   press(tab, ["Undo", "Undo"])
@@ -139,7 +149,7 @@ test "a reload keeps a paused walk, but leaves a finished tale for the first tha
   tab.click("Skip to the end")
   expect tally(tab) == ["1/7"]
   tab.reload()
-  expect tab.is_visible("Tale 2: The Stepping Stone")
+  expect tab.is_visible("Tale 2: The Stepping Stone") and marked_tales(tab) == []
   press(tab, ["Tales", "The Wolf and the Toll, won"])
   expect tab.is_visible("Send Agnes out")
 
@@ -173,4 +183,119 @@ test "a last tale that can't be read gives way to the first that isn't won" {
   tab.store(:local, "last-on", "spoon")
   tab.reload()
   expect tab.is_visible("Tale 2: The Stepping Stone")
+}
+
+test "a tale is half told from its first move until it's finished or all taken back" {
+  tab = open_tab("/")
+  tab.click("Send Agnes out")
+  expect marked_tales(tab) == []
+  tab.click("Walk on")
+  expect marked_tales(tab) == ["1. The Wolf and the Toll"]
+  press(tab, ["Undo", "Drop the cheese", "Send Bruno out", "Drop the coin"])
+  press(tab, ["Send Pip out", "Skip to the end"])
+  expect marked_tales(tab) == ["1. The Wolf and the Toll"]
+  tab.click("Tell it again")
+  expect marked_tales(tab) == []
+}
+
+test "a tale can be both won and half told" {
+  tab = open_tab("/")
+  fail_well(tab)
+  press(tab, ["Send Pip out", "Skip to the end", "Tell it again", "Walk on", "Tales"])
+  expect tab.texts(role(:button, "The Wolf and the Toll, won, half told"))
+    == ["1. The Wolf and the Toll The Golden Bird is won · half told"]
+}
+
+test "tabs on different tales keep each other's tellings" {
+  (first, second) = (open_tab("/"), open_tab("/"))
+  make_agnes_a_stepping_stone(first)
+  make_six_moves_for_the_water(second)
+  expect heading(first) == "Agnes is a stone"
+
+  third = open_tab("/")
+  expect marked_tales(third) == ["2. The Stepping Stone", "7. The Water of Life"]
+  press(third, ["Tales", "The Stepping Stone, half told"])
+  expect heading(third) == "Agnes is a stone"
+  press(third, ["Tales", "The Water of Life, half told"])
+  expect heading(third) == "Bruno at the crossroads"
+}
+
+test "of two tabs on one tale, the last to act is saved, and neither moves the other's stage" {
+  (first, second) = (open_tab("/"), open_tab("/"))
+  press(first, ["Send Agnes out", "Walk on"])
+  press(second, ["Send Agnes out", "Drop the cheese"])
+  first.click("Walk on")
+  expect heading(first) == "Agnes at the river" and heading(second) == "Agnes is a goose"
+
+  // Looking about, closing the list and leaving the tale aren't acts in it.
+  press(second, ["Look at the River", "Tales", "The Wolf and the Toll, half told"])
+  expect heading(second) == "Agnes is a goose"
+  press(second, ["Tales", "The Stepping Stone", "Tales", "The Wolf and the Toll, half told"])
+  expect heading(second) == "Agnes at the river"
+}
+
+test "two walks that run at once in different tabs are both kept" {
+  (first, second) = (open_tab("/"), open_tab("/"))
+  fail_well(first)
+  press(second, ["Tales", "The Stepping Stone"])
+  send_elders(second, "Walk on, Drop the key", "Walk on, Walk on, Bounce the bed to splinters")
+  for tab in [first, second] { tab.click("Send Pip out") }
+  wait(4s)
+  for tab in [first, second] { tab.reload() }
+  expect narration(first) == "Pip came to the wood."
+  expect narration(second) == "Pip came to the river."
+}
+
+test "an open list keeps up with another tab" {
+  (first, second) = (open_tab("/"), open_tab("/"))
+  first.click("Tales")
+  make_agnes_a_stepping_stone(second)
+  expect first.is_visible("The Stepping Stone, half told")
+}
+
+test "a telling that the rules couldn't have produced is dropped, and nothing else is" {
+  tab = open_tab("/")
+  fail_well(tab)
+  press(tab, ["Send Pip out", "Skip to the end"])
+  make_agnes_a_stepping_stone(tab)
+  make_six_moves_for_the_water(tab)
+  saved = tab.stored(:local, "telling/harp") else panic("the telling wasn't saved")
+  tab.store(:local, "telling/harp", saved.replace(`"walk_on"`, `"walk_on","walk_on"`))
+  tab.reload()
+  expect tab.is_visible("Tale 7: The Water of Life") and heading(tab) == "Bruno at the crossroads"
+  expect tally(tab) == ["1/7"] and marked_tales(tab) == ["7. The Water of Life"]
+  press(tab, ["Tales", "The Stepping Stone"])
+  expect tab.is_visible("Send Agnes out")
+}
+
+test "the tale that was on starts afresh if its telling can't be read" {
+  tab = open_tab("/")
+  make_six_moves_for_the_water(tab)
+  tab.store(:local, "telling/water", `{"moves":[`)
+  tab.reload()
+  expect tab.is_visible("Tale 7: The Water of Life") and tab.is_visible("Send Agnes out")
+}
+
+test "a saved telling earns no prize by being opened, even at or just short of the happy ending" {
+  (phase, expected) =
+    each((`"curtain"`, "The first two always fail"), (`{"watching":8}`, "Pip walks alone"))
+
+  tab = open_tab("/")
+  moves =
+    `["walk_on",{"blunder":"offend"},"walk_on","walk_on",{"blunder":{"drop":{"thing":"coin"}}}]`
+  tab.store(:local, "telling/bird", `{"moves":` + moves + `,"phase":` + phase + "}")
+  tab.reload()
+  wait(1m)
+  expect heading(tab) == expected
+  press(tab, ["Tales", "The Stepping Stone", "Tales", css("dialog li:first-child button")])
+  wait(1m)
+  expect heading(tab) == expected and tab.stored(:local, "prizes") is none
+}
+
+test "prizes that were saved before tellings were kept still count" {
+  tab = open_tab("/")
+  tab.store(:local, "prizes", `{"prizes":["bird","harp"]}`)
+  tab.reload()
+  expect tally(tab) == ["2/7"] and tab.is_visible("Tale 3: A Sympathetic Ear")
+  expect marked_tales(tab) == []
 }

@@ -182,6 +182,8 @@ pub fn Performance.is_finished(self) -> Bool {
   @prize_won() is not none
 }
 
+pub fn Performance.is_half_told(self) -> Bool { not @moves.is_empty() and not @is_finished() }
+
 // Sends out whoever is next.
 pub fn Performance.send_out(edit self) {
   claim @moves == old @moves

@@ -20,3 +20,4 @@ svg { grid-row: span 2; width: 3rem; stroke-width: 3; filter: brightness(0) opac
 
 b { align-self: end; font-size: 1.05rem; }
 small { align-self: start; color: var(--faded-ink); }
+.half-told { color: var(--red); font-style: italic; white-space: nowrap; }

@@ -1,19 +1,33 @@
 // The list of tales, any of which can be played at any time.
+import storage
 import ../art/prizes { PrizeArt }
+import ../bookmarks
 import ../progress
 import ../rules/tales { tales }
 import ../show
 import ../words/names { capital }
 
+table spoken_marks(is_won: Bool, is_half_told: Bool) -> Str {
+  true | true => ", won, half told"
+  true | false => ", won"
+  false | true => ", half told"
+  false | false => ""
+}
+
 pub view Playbill(on.choose: Int) {
+  // Nothing is played in this tab while the list is open, but it may be in another.
+  var half_told = bookmarks.half_told()
+  live other_tabs = storage.watch(bookmarks.key_prefix, on.outside_change: @half_told = bookmarks.half_told())
+
   <ol>
     for index, tale in tales key index {
       is_won = progress.has_won(tale.prize)
+      is_half_told = @half_told.has(tale.prize)
       <li>
         <button
           class="plain"
           class.won={is_won}
-          aria-label="{tale.title}{if is_won { ", won" } else { "" }}"
+          aria-label="{tale.title}{spoken_marks(is_won, is_half_told)}"
           aria-current={index == show.tale_index}
           on.click={on.choose(index)}
         >
@@ -27,6 +41,7 @@ pub view Playbill(on.choose: Int) {
             } else {
               "{tale.road.size} stops to {tale.prize.noun}"
             }
+            if is_half_told { " · " <span class="half-told">"half told"</span> }
           </small>
         </button>
       </li>
