@@ -11,9 +11,19 @@ const last_on_key = "last-on"
 
 fn key_of(prize: Prize) -> Text { "{key_prefix}{prize.name}" }
 
+// A telling that the browser wouldn't save, and what it had saved for that tale at the time.
+data Unsaved { text: Text, in_place_of: Text? }
+
+var unsaved = Map<Prize, Unsaved>()
+
 // This is looked up each time, since another tab may have played on.
 pub fn left_in(tale: Tale) -> Performance? {
-  bookmark.from_text(tale, try Storage.get(:local, key_of(tale.prize)))
+  saved = Storage.get(:local, key_of(tale.prize))
+  if @unsaved.get(tale.prize) is some(newer) and newer.in_place_of == saved {
+    return bookmark.from_text(tale, newer.text)
+  }
+
+  bookmark.from_text(tale, try saved)
 }
 
 // The prizes of the tales that are half told.
@@ -31,7 +41,13 @@ pub fn keep(performance: Performance) {
   claim before Storage.set(_, key, _) { key != progress.prizes_key }
 
   prize = performance.tale.prize
-  _ = Storage.set(:local, key_of(prize), bookmark.to_text(performance))
+  text = bookmark.to_text(performance)
+  if Storage.set(:local, key_of(prize), text) {
+    _ = @unsaved.swap_remove(prize)
+  } else {
+    @unsaved[prize] = Unsaved { text, in_place_of: Storage.get(:local, key_of(prize)) }
+  }
+
   _ = Storage.set(:session, last_on_key, prize.name)
   _ = Storage.set(:local, last_on_key, prize.name)
 }

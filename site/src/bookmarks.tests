@@ -299,3 +299,47 @@ test "prizes that were saved before tellings were kept still count" {
   expect tally(tab) == ["2/7"] and tab.is_visible("Tale 3: A Sympathetic Ear")
   expect marked_tales(tab) == []
 }
+
+test "if the browser won't save, tellings are kept for as long as the page is open" {
+  tab = open_tab("/")
+  press(tab, ["Send Agnes out", "Walk on"])
+  tab.set_storage_full(true)
+  tab.click("Walk on")
+  make_agnes_a_stepping_stone(tab)
+  make_six_moves_for_the_water(tab)
+  expect marked_tales(tab).size == 3
+  press(tab, ["Tales", "The Stepping Stone, half told"])
+  expect heading(tab) == "Agnes is a stone"
+  press(tab, ["Tales", "The Wolf and the Toll, half told"])
+  expect heading(tab) == "Agnes at the river"
+}
+
+test "a telling that was finished while the browser wouldn't save starts afresh" {
+  tab = open_tab("/")
+  fail_well(tab)
+  tab.set_storage_full(true)
+  press(tab, ["Send Pip out", "Skip to the end", "Next tale"])
+  expect marked_tales(tab) == []
+  press(tab, ["Tales", css("dialog li:first-child button")])
+  expect tab.is_visible("Tale 1: The Wolf and the Toll") and tab.is_visible("Send Agnes out")
+}
+
+test "a telling that couldn't be saved gives way to a later one from this tab" {
+  tab = open_tab("/")
+  press(tab, ["Send Agnes out", "Walk on"])
+  tab.set_storage_full(true)
+  tab.click("Walk on")
+  tab.set_storage_full(false)
+  press(tab, ["Undo", "Tales", "The Stepping Stone", "Tales", "The Wolf and the Toll, half told"])
+  expect heading(tab) == "Agnes at the wood"
+}
+
+test "a telling that couldn't be saved gives way to a later one from another tab" {
+  (first, second) = (open_tab("/"), open_tab("/"))
+  first.set_storage_full(true)
+  press(first, ["Send Agnes out", "Walk on", "Tales", "The Stepping Stone"])
+  first.set_storage_full(false)
+  press(second, ["Send Agnes out", "Drop the cheese"])
+  press(first, ["Tales", "The Wolf and the Toll, half told"])
+  expect heading(first) == "Agnes is a goose"
+}
