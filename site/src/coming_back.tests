@@ -1,0 +1,92 @@
+// That going away makes no difference, by comparing with a browser that never does.
+import random
+import test_tabs { BrowserTab, css, open_tab, wait }
+import ./playing { press }
+import ./rules/tales { tales }
+import ./words/story
+
+with test_tabs
+
+// This leaves out the stage, where the tree may still be turning.
+fn all_that_is_said(tab: BrowserTab) -> List<Text> {
+  tab.click("Story")
+  told = tab.texts(css(".storybook"))
+  tab.click("Close")
+  told + tab.texts(css(".tale-title, .cast, .narration, .cards, .road, .in-view h3, [disabled]"))
+}
+
+fn pick(tab: BrowserTab, index: Int) {
+  press(tab, ["Tales", css("dialog li:nth-child({index + 1}) button")])
+}
+
+// The buttons that play a tale's answer, up to Pip's last step.
+fn presses_to_win(index: Int) -> List<Text> {
+  tale = tales[index]
+  var telling = tale.begin(), labels: List<Text> = ["Send Agnes out"]
+  for move in tale.answer {
+    labels.push(story.command(move, telling.road[telling.at]))
+    telling.play(move)
+    if move is :blunder(_) { labels.push("Send {telling.elder?.title else "Pip"} out") }
+  }
+
+  labels + List.filled(tale.journey(telling).beats.size - 1, Text("Next"))
+}
+
+test "a tale that's left after every step is just as if it had never been" {
+  set_time_limit(120s)
+  index = each(0..7)
+  (stayer, rover) = (open_tab("/", browser: "stayer"), open_tab("/", browser: "rover"))
+  for tab in [stayer, rover] { pick(tab, index) }
+
+  for label in presses_to_win(index) {
+    for tab in [stayer, rover] { tab.click(label) }
+    expected = all_that_is_said(stayer)
+    rover.reload()
+    expect all_that_is_said(rover) == expected
+    pick(rover, (index + 1) % 7)
+    pick(rover, index)
+    expect all_that_is_said(rover) == expected
+  }
+
+  wait(3s)
+  expect rover.screen() == stayer.screen()
+  rover.click("Next")
+  expect rover.is_visible("Happily ever after")
+}
+
+// Presses one of the prompter's buttons that stay within the tale, and keeps Pip from running on.
+fn press_one(tab: BrowserTab, roll: Int) {
+  offered = tab.texts(css(".prompt button:enabled:not(.failure), .failure span"))
+  labels = offered.filter(label => label is not ("Play" | "Hint" | "Next tale"))
+  tab.click(labels[roll % labels.size])
+  if tab.is_visible("Pause") { tab.click("Pause") }
+}
+
+test "whatever is pressed in two tales, each is as if it had a browser to itself" {
+  set_time_limit(120s)
+  var dice = random.new(each(1, 2, 3))
+  stayers = [open_tab("/", browser: "first"), open_tab("/", browser: "second")]
+  pick(stayers[1], 1)
+  rover = open_tab("/", browser: "rover")
+  var on = 0
+  for _ in 0..50 {
+    match dice.below(6) {
+      0 => rover.reload()
+      1 => {
+        on = dice.below(2)
+        pick(rover, on)
+      }
+      else => {
+        roll = dice.below(100)
+        for tab in [rover, stayers[on]] { press_one(tab, roll) }
+      }
+    }
+
+    expect all_that_is_said(rover) == all_that_is_said(stayers[on])
+
+    // A finished tale would start afresh on being left, so it's begun again in both.
+    if rover.is_visible("Happily ever after") {
+      for tab in [rover, stayers[on]] { pick(tab, on) }
+    }
+  }
+}
