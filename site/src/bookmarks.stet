@@ -18,6 +18,8 @@ var unsaved = Map<Prize, Unsaved>()
 
 // This is looked up each time, since another tab may have played on.
 pub fn left_in(tale: Tale) -> Performance? {
+  claim if result is some(left) { left.tale == tale }
+
   saved = Storage.get(:local, key_of(tale.prize))
   if @unsaved.get(tale.prize) is some(newer) and newer.in_place_of == saved {
     return bookmark.from_text(tale, newer.text)
@@ -38,7 +40,11 @@ pub fn last_on() -> Tale? {
 }
 
 pub fn keep(performance: Performance) {
+  // It never writes to the list of prizes, or over another tale's telling.
   claim before Storage.set(_, key, _) { key != progress.prizes_key }
+  claim before Storage.set(_, key, _) {
+    every other: Prize { other == performance.tale.prize or key != key_of(other) }
+  }
 
   prize = performance.tale.prize
   text = bookmark.to_text(performance)

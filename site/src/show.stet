@@ -86,6 +86,8 @@ fn tale_to_open() -> Tale {
 fn reopened(wanted: Tale) -> Performance { bookmark.reopen(wanted, bookmarks.left_in(wanted)) }
 
 pub fn open_tale(index: Int) {
+  claim progress.award never called
+
   if index == @tale_index and not @performance.is_finished() { return }
   @performance = reopened(tales[index])
   pause()

@@ -79,11 +79,18 @@ pub fn Performance.resume(take tale: Tale, take moves: List<Move>, phase: Phase)
     :prologue => moves.is_empty()
     :choosing => telling.elder is not none
     :enchanted => moves.last() is some(:blunder(_))
-    :watching(beat) => telling.elder is none and 0 <= beat < tale.journey(telling).beats.size
+    :watching(beat) => telling.elder is none and tale.journey(telling).beats.get(beat) is not none
     :curtain => telling.elder is none
   }
 
   if is_in_step { Performance { tale, moves, phase } } else { none }
+}
+
+// No real performance is ever refused.
+pub proof fn can_be_resumed(left: Performance) {
+  claim if Performance.resume(left.tale, left.moves, left.phase) returns resumed {
+    resumed == some(left)
+  }
 }
 
 pub fn Performance.telling(self) -> Telling {

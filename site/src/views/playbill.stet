@@ -8,16 +8,17 @@ import ../show
 import ../words/names { capital }
 
 table spoken_marks(is_won: Bool, is_half_told: Bool) -> Str {
-  true | true => ", won, half told"
-  true | false => ", won"
-  false | true => ", half told"
+  true  | true  => ", won, half told"
+  true  | false => ", won"
+  false | true  => ", half told"
   false | false => ""
 }
 
 pub view Playbill(on.choose: Int) {
   // Nothing is played in this tab while the list is open, but it may be in another.
   var half_told = bookmarks.half_told()
-  live other_tabs = storage.watch(bookmarks.key_prefix, on.outside_change: @half_told = bookmarks.half_told())
+  live other_tabs =
+    storage.watch(bookmarks.key_prefix, on.outside_change: @half_told = bookmarks.half_told())
 
   <ol>
     for index, tale in tales key index {
