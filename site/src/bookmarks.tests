@@ -343,3 +343,22 @@ test "a telling that couldn't be saved gives way to a later one from another tab
   press(first, ["Tales", "The Wolf and the Toll, half told"])
   expect heading(first) == "Agnes is a goose"
 }
+
+test "a double click on Next tale doesn't throw away the ending that it opens" {
+  tab = open_tab("/")
+  press(tab, ["Tales", "The Stepping Stone"])
+  play(tab, "Drop the key", "Drop the cheese")
+  press(tab, ["Tales", "The Wolf and the Toll"])
+  fail_well(tab)
+  press(tab, ["Send Pip out", "Skip to the end"])
+  tab.double_click("Next tale")
+  expect heading(tab) == "That’s not how the story goes"
+}
+
+test "a saved telling that nearly fills the browser's storage is dropped like any other" {
+  tab = open_tab("/")
+  moves = `"walk_on",`.repeat(400_000)
+  tab.store(:local, "telling/bird", `{"phase":"choosing","moves":[` + moves + `"walk_on"]}`)
+  tab.reload()
+  expect tab.is_visible("Send Agnes out") and marked_tales(tab) == []
+}
