@@ -61,11 +61,24 @@ It's written in Stet, whose pages are experimental, and needs Node 22.15 or late
 **A late press on Pause, Next or Skip doesn't throw away the ending.**
 - Tested, for each kind of ending and in five sizes of window: none of the ending's buttons is where one of those three was.
 
+**A tale that you come back to is just as you left it.**
+- Proved: the text that's made of any telling reads back as the same moves at the same point. Reopening it changes nothing, unless it reached the happy ending, and then the tale starts afresh.
+- Tested: that every step is saved, that the right text is looked up, which tale a reload opens, and the "half told" marks, with several tabs and with storage that's full. Each tale's answer is played with a reload and a change of tale after every step, and compared with a browser that never left.
+
+**Nothing done in one tale changes another's telling.**
+- Proved: saving a telling never writes where another tale's is saved.
+- Tested: that random presses in two tales, with reloads and changes between them, leave each as if it had a browser to itself, and that tellings which the browser wouldn't save are kept apart too.
+
+**No saved telling shows a false road, takes a prize away or earns one by being opened.**
+- Proved: whatever the text, a telling that's read from it has only allowed moves, and is at a point that fits them. So all that's proved above holds of it.
+- Proved: saving a telling never writes to the list of prizes. No tale opens on a happy ending, and picking one never awards a prize.
+- Tested: that a walk comes back paused, so that it can't win by itself, and that a damaged telling leaves the others and the prizes alone.
+
 ### Where the proofs stop
 
 - They're about the values that the views are given. Which button calls what, the pace of the walk, the words and the drawings are only tested. The tests read back what's drawn, but how it looks was checked by eye, and the music has been run without being heard.
 - They take the tales as given, and the tables of what's food and what each place needs. Tests count every way to play by its ending, and compare each place's need with its card.
-- They say nothing of a call that panics, though tests follow every way to play and meet no panic. Those about who may award a prize also rest on Stet's experimental model of a page.
+- They say nothing of a call that panics, though tests follow every way to play and meet no panic. Those about who may award a prize, and what may be saved, also rest on Stet's experimental model of a page.
 
 ## Where the brief was silent
 
@@ -76,13 +89,14 @@ It's written in Stet, whose pages are experimental, and needs Node 22.15 or late
 
 ## The code
 
-It's all in site/src, apart from proofs/, where `stet prove` saves the proofs that took a long search.
+It's all in site/src, apart from proofs/, where `stet prove` saves the proofs that took a long search, and saved/, where `stet accept` records the types that the browser keeps.
 
 | | |
 |-|-|
-| rules/ | The game and its claims, with no vars or views. The tales are in tales.stet, and performance.stet has how far one has been played. |
+| rules/ | The game and its claims, with no vars or views. The tales are in tales.stet, performance.stet has how far one has been played, and bookmark.stet has the text that's saved of that. |
 | words/ | Turns scenes, moves and Pip's walk into sentences. |
 | show.stet | Holds the performance that's on, and where the player is looking. |
+| progress.stet, bookmarks.stet | What the browser keeps: the prizes, and where each tale was left. |
 | stage/ | The theater. The tree is SVG pages, stood up and turned by CSS. |
 | art/ | The drawings. |
 | views/ | The cards and leaflets round the stage. |
