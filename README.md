@@ -2,7 +2,7 @@
 
 A puzzle in a paper theater. In fairy tales the first two siblings always fail, and here that's your job.
 
-Walk Agnes and then Bruno down the road, as a paper tree turns to show each stop. Each of them fails once, by offending someone or by spending, breaking or dropping something, and is turned into a frog, a stone or worse. Then Pip, the youngest, sets out alone on three habits, and you watch whether the mess you left carries Pip to the prize. There are seven tales.
+Walk Agnes and then Bruno down the road, as a paper tree turns to show each stop. Each of them fails once, by offending someone or by spending, breaking or dropping something, and is turned into a frog, a stone or worse. Then Pip, the youngest, sets out alone on three habits, and you watch whether the mess you left carries Pip to the prize. There are seven tales, and nine hundred fireside tales that the program made up.
 
 Press a stop's card, or an arrow on the stage, to look along the road. **Rules** has the details, **Hint** gives two nudges and then an answer, and **Story** reads back the tale as you've told it. The browser remembers which tales you've won, and where you left each of them.
 
@@ -13,12 +13,25 @@ Press a stop's card, or an arrow on the stage, to look along the road. **Rules**
 
 It's written in Stet, whose pages are experimental, and needs Node 22.15 or later to build. It has only been tried in Chromium.
 
+## Fireside tales
+
+- 1–300 are Short (three stops), 301–600 Middling (four) and 601–900 Long (five). A number gives the same tale for everyone, always.
+- Each has a title, an opening, one of the seven prizes, and three different habits that are each acted on in some telling. No place or folk comes twice on a road, and only rivers have bridges.
+- A pair of failures is where and how each elder fails, whatever they pocketed. Each tale allows at least 50 pairs, of which one to four win. In a Long tale exactly one wins, and only with some pocketing. Pip never reaches the prize on the untouched road, or after one elder's turn alone.
+- No two share both their habits and their order of places. Within each length, every habit and place appears, all four kinds of failure appear in answers, and no sequence of kinds is the answer to over a third.
+- The first hint says where and why Pip would be stopped on the untouched road. The second says where Agnes fails in the answer that follows.
+- **Tales** shows how many of each length are won, and opens its lowest unwon number, or its first if all are won. It takes a typed number too, and lists the half-told ones, lowest first.
+- The heading marks a fireside tale that's won. "Next tale" opens the next unwon number of that length, wrapping round. With none left, it's "Choose a tale".
+- While one is on, the address ends in `?fireside=412`, and otherwise names none. Opening that address opens that tale, ahead of the one last on, with the visitor's own telling.
+- Anything but a whole number from 1 to 900, typed or in the address, gets a message giving the range, and changes nothing.
+
 ## What's kept
 
-- Each tale keeps its own telling through a change of tale and a reload, with nothing to press: the moves, whose turn it is, and how far Pip has walked. What was taken back stays taken back, and Undo still goes back to the start.
+- Each tale, fireside or not, keeps its own telling through a change of tale and a reload, with nothing to press: the moves, whose turn it is, and how far Pip has walked. What was taken back stays taken back, and Undo still goes back to the start.
 - A tale opens where it was left, with the tree turned to the action. Pip's walk comes back paused, and an unhappy ending comes back with its buttons.
 - A telling that reached its happy ending is finished, and picking that tale starts it afresh. Otherwise, picking the tale that's on only closes the list.
-- A reload opens the tale that was last on. If that one was finished, or there's none, it opens the first that isn't won.
+- A reload opens the tale that was last on. If that one was finished, or there's none, it opens the first of the seven that isn't won. But a finished fireside tale starts afresh itself.
+- Fireside wins are kept by number, and counted once, from any tab. The tally out of 7 counts only the seven.
 - **Tales** marks a tale as "half told" when it has an unfinished telling of at least one move, even if it's also won.
 - Where two tabs are on the same tale, the one that acted last is saved, and each step of Pip's counts as acting. That's the telling that **Tales** marks and opens, but no tab changes what's on stage in another.
 - The tale that was last on is the last that was opened or played in that tab. A tab that has done neither takes the last from any tab.
@@ -86,6 +99,8 @@ It's written in Stet, whose pages are experimental, and needs Node 22.15 or late
 - An enchanted elder stays on the road as a thing like any other, and can be stepped on, carried or eaten. Once they're rescued that thing is gone, and each stop is shown by what's left, so a cave that one of them lit is dark again.
 - The elders can slip past folk, but not past the land, so Agnes's failure can open the road for Bruno.
 - Undo and "Retry only Bruno" rewind the telling. Within one, nothing comes undone but the spells.
+- Cards say "Fail here" until both elders have failed. They call an elder who was spent, eaten or given away "Gone for good", and anything else "Used up".
+- On a phone, Pip's habits come above the choices.
 
 ## The code
 
