@@ -33,6 +33,6 @@ h1 { margin: 0; color: var(--gold); font-size: 1.55rem; font-style: italic; }
 
 @media (max-width: 860px) {
   main { grid-template-columns: minmax(0, 1fr); padding-inline: 0.6rem; }
-  .cards { display: flex; flex-direction: column-reverse; }
+  .cards { display: flex; flex-direction: column; }
   .narration { min-height: 4.4rem; padding-inline: 0.6rem; font-size: 1rem; }
 }

@@ -1,5 +1,5 @@
 import test_tabs { css, open_tab, wait }
-import ./playing { card, fail_well, narration, press }
+import ./playing { card, fail_well, narration, press, send_elders }
 
 with test_tabs
 
@@ -102,6 +102,31 @@ test "an elder becomes what the stop's card said they would" {
   expect tab.is_visible("Fail here, and become a goat")
   tab.click("Drop the cheese")
   expect tab.is_visible("Agnes is a goat")
+}
+
+test "cards say where to fail only while an elder has yet to" {
+  tab = open_tab("/")
+  press(tab, ["Tales", "One Goose Too Many"])
+  send_elders(
+    tab,
+    "Walk on, Walk on, Walk on, Bounce the bed to splinters",
+    "Kick the coop to pieces",
+  )
+  expect not tab.has_text(css(".road"), "Fail here")
+  tab.click("Undo")
+  expect tab.texts(css(".stop")).count(said => said.contains("Fail here")) == 5
+  for label in ["Kick the coop to pieces", "Send Pip out", "Skip to the end"] {
+    tab.click(label)
+    expect not tab.has_text(css(".road"), "Fail here")
+  }
+}
+
+test "on a phone, the habits come above the choices" {
+  tab = open_tab("/")
+  tab.resize(390, 800)
+  tab.click("Send Agnes out")
+  habits = tab.bounding_box(css(".habits"))
+  expect habits.y + habits.height <= tab.bounding_box(css(".prompt")).y
 }
 
 test "Pip's latest steps are listed, without the elders'" {

@@ -93,7 +93,8 @@ test "an elder who was given away stays enchanted, while the other comes home" {
   tab = give_bruno_to_the_giant()
   expect tab.is_visible("A prize, at a price")
   expect cast(tab) == [["is rescued"], ["is a goose"], ["golden ball"]]
-  expect card(tab, 2).has("Used up: a goose.") and card(tab, 3).has("Used up: Bruno the goose.")
+  expect card(tab, 2).has("Used up: a goose.")
+  expect card(tab, 3) == ["The giant wants nothing.", "Gone for good: Bruno the goose."]
 }
 
 test "a retelling finds a rescued elder back under the spell" {

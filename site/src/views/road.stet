@@ -27,6 +27,8 @@ view Stop(at: Int, scene: Scene) {
     <ul>
       for sentence in facts(scene) { <li>{sentence}</li> }
     </ul>
-    <p class="spell"><Token item={plain(scene.spell)}/> "Fail here: become {a(scene.spell)}"</p>
+    if show.telling.elder is not none {
+      <p class="spell"><Token item={plain(scene.spell)}/> "Fail here: become {a(scene.spell)}"</p>
+    }
   </li>
 }

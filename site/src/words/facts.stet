@@ -10,8 +10,11 @@ pub fn facts(scene: Scene) -> List<Text> {
     sentences.push("Lying here: {listed(scene.items.map(an_item))}.")
   }
 
-  if not scene.used_up.is_empty() {
-    sentences.push("Used up: {listed(scene.used_up.map(an_item))}.")
+  things = scene.used_up.filter(item => item.elder is none)
+  if not things.is_empty() { sentences.push("Used up: {listed(things.map(an_item))}.") }
+  elders = scene.used_up.filter(item => item.elder is not none)
+  if not elders.is_empty() {
+    sentences.push("Gone for good: {listed(elders.map(an_item))}.")
   }
 
   sentences

@@ -38,6 +38,19 @@ test "a scene after both elders have been at it" {
   ]
 }
 
+test "an elder is gone for good, while a thing at the same stop is only used up" {
+  eaten: List<Item> = [
+    Item { thing: :gingerbread, elder: :agnes },
+    plain(:loaf),
+    Item { thing: :gingerbread, elder: :bruno },
+  ]
+
+  expect facts(Scene { ..river, used_up: eaten })[2..] == [
+    "Used up: a loaf.",
+    "Gone for good: Agnes the gingerbread doll and Bruno the gingerbread doll.",
+  ]
+}
+
 test "the angry ask for nothing, but still have their gift" {
   expect about_folk(Folk { ..river.folk, is_angry: true })
     == "The troll is angry, and bars the way for good, and offers a key to anyone who’ll listen."
@@ -49,10 +62,11 @@ test "a card names just the thing that the land needs" {
   expect named == if place.needs is some(needed) { [needed] } else { [] }
 }
 
-// What's left of a scene without the one thing that a card leaves out: the wish of the angry, which
-// can never be granted.
+// What's left of a scene without the two things that a card leaves out: the wish of the angry,
+// which can never be granted, and whether an elder was gone before or after a thing was used up.
 fn what_matters(take scene: Scene) -> Scene {
   if scene.folk.is_angry { scene.folk.wish = none }
+  scene.used_up.sort_by(item => item.elder is not none)
   scene
 }
 
