@@ -1,6 +1,7 @@
 // A tale is a road, three habits, and the pair of failures that it was built around.
 import json { Json }
 import ./elders { Move, Road, Telling }
+import ./numbers { Number }
 import ./scene { nothing_undone }
 import ./things { Elder, Item, Thing, plain }
 import ./youngest { Habits, Journey, keeps_habits, set_out }
@@ -18,6 +19,8 @@ pub table Prize | noun: Str {
 pub Prize is Json
 
 pub data Tale {
+  // Only a fireside tale has one.
+  number: Number? = none,
   title: Text,
   opening: Text,
   prize: Prize,
