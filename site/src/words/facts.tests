@@ -1,3 +1,6 @@
+import ../fireside/book
+import ../rules/numbers { Length, numbers_of }
+import ../rules/tale { Tale }
 import ../rules/tales { playings, tales }
 import ../rules/things { Item, Thing, plain }
 
@@ -72,7 +75,15 @@ fn what_matters(take scene: Scene) -> Scene {
 
 // Otherwise Pip could act on something that the player was never shown.
 test "however a tale is played, a stop can't change without its card changing" {
-  tale = tales[each(0..7)]
+  expect_full_cards(tales[each(0..7)])
+}
+
+test "nor can a stop in any fireside tale" {
+  set_time_limit(120s)
+  for number in numbers_of(each(Length.all)) { expect_full_cards(book.tale(number)) }
+}
+
+fn expect_full_cards(tale: Tale) {
   var scenes = Set<(Int, Scene)>()
   for moves in playings(tale.begin(), 0) + playings(tale.begin(), 1) + playings(tale.begin(), 2) {
     telling = tale.after(moves) else panic("a move isn't allowed")

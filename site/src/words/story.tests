@@ -1,4 +1,6 @@
-import ../rules/tales { tales }
+import ../fireside/book
+import ../rules/numbers { Length, numbers_of }
+import ../rules/tales { playings, tales }
 
 fn whole_story(tale: Tale, moves: [Move]) -> List<Text> {
   journey = tale.journey(tale.after(moves) else panic("a move isn't allowed"))
@@ -37,4 +39,14 @@ test "any way of playing any tale can be told" (picks: List<u8>) {
   }
 
   expect whole_story(tale, moves).all(line => line[0] is 'A'..='Z' and not line.contains("  "))
+}
+
+test "every way to play every fireside tale can be told" {
+  set_time_limit(120s)
+  for number in numbers_of(each(Length.all)) {
+    tale = book.tale(number)
+    for moves in playings(tale.begin(), 2) {
+      expect whole_story(tale, moves).all(line => line[0] is 'A'..='Z' and not line.contains("  "))
+    }
+  }
 }
