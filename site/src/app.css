@@ -15,6 +15,7 @@ main > header, main > :global(.road) { grid-column: 1 / -1; }
 header { display: flex; flex-wrap: wrap; align-items: center; gap: 0.2rem 1rem; color: var(--paper); }
 h1 { margin: 0; color: var(--gold); font-size: 1.55rem; font-style: italic; }
 .tale-title { margin: 0; font-size: 1.05rem; }
+.badge { background: var(--gold); color: var(--ink); font-weight: 700; }
 
 .cards { display: grid; grid-template-rows: auto 1fr; gap: 0.8rem; }
 

@@ -1,3 +1,4 @@
+import widgets/toasts
 import ./bookmarks
 import ./progress
 import ./show
@@ -16,7 +17,7 @@ view Page() {
   <main class="light">
     <header>
       <h1>"The Youngest Always Wins"</h1>
-      <p class="tale-title">"Tale {show.tale_index + 1}: {show.tale.title}"</p>
+      <TaleTitle/>
       <Menu/>
     </header>
     <div class="playhouse">
@@ -29,5 +30,17 @@ view Page() {
       <Prompt/>
     </div>
     <Road/>
+    <toasts.ToastList/>
   </main>
+}
+
+view TaleTitle() {
+  <p class="tale-title">
+    if show.tale.number is some(number) {
+      <span>"Fireside tale {number}: {show.tale.title}"</span>
+      if progress.fireside_wins.has(number) { " " <span class="badge">"won"</span> }
+    } else if show.tale_index is some(index) {
+      "Tale {index + 1}: {show.tale.title}"
+    }
+  </p>
 }

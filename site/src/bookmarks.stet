@@ -1,27 +1,28 @@
 // Where each tale was left, which outlasts a change of tale and a reload.
 import ./progress
+import ./repertoire
 import ./rules/bookmark
 import ./rules/performance { Performance }
-import ./rules/tale { Prize, Tale }
+import ./rules/tale { Prize, Tale, TaleId }
 import ./rules/tales { tales }
 
 // Each tale has a key of its own, so another tab's save or a damaged text can't cost the others.
 pub const key_prefix = "telling/"
 const last_on_key = "last-on"
 
-fn key_of(prize: Prize) -> Text { "{key_prefix}{prize.name}" }
+fn key_of(id: TaleId) -> Text { "{key_prefix}{id.name()}" }
 
 // A telling that the browser wouldn't save, and what it had saved for that tale at the time.
 data Unsaved { text: Text, in_place_of: Text? }
 
-var unsaved = Map<Prize, Unsaved>()
+var unsaved = Map<TaleId, Unsaved>()
 
 // This is looked up each time, since another tab may have played on.
 pub fn left_in(tale: Tale) -> Performance? {
   claim if result is some(left) { left.tale == tale }
 
-  saved = Storage.get(:local, key_of(tale.prize))
-  if @unsaved.get(tale.prize) is some(newer) and newer.in_place_of == saved {
+  saved = Storage.get(:local, key_of(tale.id()))
+  if @unsaved.get(tale.id()) is some(newer) and newer.in_place_of == saved {
     return bookmark.from_text(tale, newer.text)
   }
 
@@ -36,24 +37,24 @@ pub fn half_told() -> List<Prize> {
 // A tab goes by its own last tale, so that a reload doesn't put it in another tab's.
 pub fn last_on() -> Tale? {
   name = Storage.get(:session, last_on_key) else try Storage.get(:local, last_on_key)
-  tales.first_where(tale => tale.prize.name == name)
+  repertoire.find(try repertoire.named(name))
 }
 
 pub fn keep(performance: Performance) {
   // It never writes to the list of prizes, or over another tale's telling.
   claim before Storage.set(_, key, _) { key != progress.prizes_key }
   claim before Storage.set(_, key, _) {
-    every other: Prize { other == performance.tale.prize or key != key_of(other) }
+    every other: TaleId { other == performance.tale.id() or key != key_of(other) }
   }
 
-  prize = performance.tale.prize
+  id = performance.tale.id()
   text = bookmark.to_text(performance)
-  if Storage.set(:local, key_of(prize), text) {
-    _ = @unsaved.swap_remove(prize)
+  if Storage.set(:local, key_of(id), text) {
+    _ = @unsaved.swap_remove(id)
   } else {
-    @unsaved[prize] = Unsaved { text, in_place_of: Storage.get(:local, key_of(prize)) }
+    @unsaved[id] = Unsaved { text, in_place_of: Storage.get(:local, key_of(id)) }
   }
 
-  _ = Storage.set(:session, last_on_key, prize.name)
-  _ = Storage.set(:local, last_on_key, prize.name)
+  _ = Storage.set(:session, last_on_key, id.name())
+  _ = Storage.set(:local, last_on_key, id.name())
 }

@@ -1,9 +1,9 @@
 import test_tabs { BrowserTab, css, open_tab, role, wait }
-import ./playing { card, drawn, fail_well, held_by, narration, play, press, send_elders, tally }
+import ./playing {
+  card, drawn, fail_well, heading, held_by, narration, play, press, send_elders, tally,
+}
 
 with test_tabs
-
-fn heading(tab: BrowserTab) -> Text { tab.texts(css(".prompt h2")).join("") }
 
 fn is_anything_lying_at(tab: BrowserTab, stop: Int) -> Bool {
   card(tab, stop).any(line => line.starts_with("Lying here"))

@@ -1,6 +1,8 @@
 // Steps that the page tests share.
 import test_tabs { BrowserTab, css }
+import ./fireside/book
 import ./rules/elders { Move }
+import ./rules/numbers { Number }
 import ./rules/tale { Tale }
 import ./words/story
 
@@ -48,4 +50,41 @@ pub fn make_moves(tab: BrowserTab, tale: Tale, moves: [Move]) {
 pub fn fail_well(tab: BrowserTab) {
   press(tab, ["Send Agnes out", "Walk on", "Call the wolf a lapdog", "Send Bruno out"])
   press(tab, ["Walk on", "Walk on", "Drop the coin"])
+}
+
+// The heading over the stage.
+pub fn title(tab: BrowserTab) -> Text { tab.texts(css(".tale-title")).join("") }
+
+pub fn heading(tab: BrowserTab) -> Text { tab.texts(css(".prompt h2")).join("") }
+
+pub fn fireside_title(number: Number) -> Text {
+  "Fireside tale {number}: {book.tale(number).title}"
+}
+
+// The list of tales has to be open.
+pub fn type_number(tab: BrowserTab, typed: Str) {
+  tab.type("Fireside tale number", typed)
+  tab.click("Open")
+}
+
+pub fn open_fireside(tab: BrowserTab, number: Number) {
+  tab.click("Tales")
+  type_number(tab, "{number}")
+}
+
+// Agnes has to be at the first stop.
+pub fn play_answer(tab: BrowserTab, number: Number) {
+  tale = book.tale(number)
+  make_moves(tab, tale, tale.answer)
+  tab.click("Skip to the end")
+}
+
+pub fn win_fireside(tab: BrowserTab, number: Number) {
+  open_fireside(tab, number)
+  tab.click("Send Agnes out")
+  play_answer(tab, number)
+}
+
+pub fn offend_the_first_folk(tab: BrowserTab) {
+  press(tab, ["Send Agnes out", css(".failure:first-child")])
 }

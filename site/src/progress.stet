@@ -1,6 +1,8 @@
-// The prizes that this browser has won, which outlast a reload.
+// The tales that this browser has won, which outlast a reload.
 import json { Json }
 import storage
+import widgets/toasts
+import ./rules/numbers { Number }
 import ./rules/performance { Performance }
 import ./rules/tale { Prize }
 import ./rules/tales { tales }
@@ -27,8 +29,47 @@ pub fn has_won(prize: Prize) -> Bool { @shelf.value.prizes.has(prize) }
 
 pub fn first_unwon() -> Int? { tales.find_where(tale => not has_won(tale.prize)) }
 
-pub fn award(prize: Prize, won_in: Performance) {
-  proved require won_in.prize_won() == some(prize)
+// Each fireside win has a key of its own, so no other save can cost it, even one at the same
+// moment.
+const win_prefix = "won/"
+
+pub fn key_of_win(number: Number) -> Text { "{win_prefix}{number}" }
+
+fn read_wins() -> List<Number> {
+  Storage.keys(:local).filter_map(key => numbers.parse(try key.strip_prefix(win_prefix)))
+}
+
+var saved_wins = read_wins()
+live other_tabs = storage.watch(win_prefix, on.outside_change: @saved_wins = read_wins())
+
+// A win that the browser wouldn't save counts for as long as the page is open.
+var unsaved_wins = List<Number>()
+
+pub live fireside_wins = Set.of(@saved_wins + @unsaved_wins)
+
+pub fn award(won_in: Performance) {
+  proved require won_in.is_finished()
+
+  match won_in.tale.id() {
+    :classic(prize) => shelve(prize, won_in)
+    :fireside(number) => count_win(number, won_in)
+  }
+}
+
+fn shelve(prize: Prize, won_in: Performance) {
+  proved require won_in.prize_won() == some(prize) and won_in.tale.number is none
 
   @shelf.change(it => it.add(prize))
+}
+
+fn count_win(number: Number, won_in: Performance) {
+  proved require won_in.is_finished() and won_in.tale.number == some(number)
+
+  if @saved_wins.has(number) { return }
+  if Storage.set(:local, key_of_win(number), "won") {
+    @saved_wins = read_wins()
+  } else {
+    @unsaved_wins.push(number)
+    toasts.show("This win couldn’t be saved on this device.", kind: :error, duration: 0s)
+  }
 }

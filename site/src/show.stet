@@ -1,10 +1,12 @@
 // The performance that's on, and where the player is looking.
 import ./bookmarks
 import ./progress
+import ./repertoire
 import ./rules/bookmark
 import ./rules/elders { Move }
+import ./rules/numbers
 import ./rules/performance { FailuresKept, Performance }
-import ./rules/tale { Tale }
+import ./rules/tale { Tale, TaleId }
 import ./rules/tales { tales }
 import ./rules/things { Elder, Item }
 import ./words/story
@@ -22,8 +24,15 @@ var peek: Int? = none
 
 pub live tale = @performance.tale
 
-pub live tale_index = tales.find_where(listed => listed.prize == @tale.prize)
-  else panic("only the listed tales are opened")
+// Its place among the seven, if it's one of them.
+pub live tale_index = tales.find_where(listed => listed.id() == @tale.id())
+
+pub live next_tale: TaleId? = match (@tale.number, @tale_index) {
+  (some(number), _) =>
+    numbers.next_unwon(number, progress.fireside_wins).map(it => TaleId.fireside(it))
+  (none, some(index)) => tales.get(index + 1)?.id()
+  (none, none) => panic("only the listed tales are opened")
+}
 
 pub live moves = @performance.moves
 pub live phase = @performance.phase
@@ -76,8 +85,11 @@ pub live narration: Text = match @phase {
 }
 
 fn tale_to_open() -> Tale {
-  if bookmarks.last_on() is some(last) and bookmarks.left_in(last)?.is_finished() != some(true) {
-    return last
+  if bookmarks.last_on() is some(last) {
+    // A fireside tale is opened even if it was finished, and then starts afresh.
+    if last.number is not none or bookmarks.left_in(last)?.is_finished() != some(true) {
+      return last
+    }
   }
 
   tales[progress.first_unwon() else 0]
@@ -85,11 +97,11 @@ fn tale_to_open() -> Tale {
 
 fn reopened(wanted: Tale) -> Performance { bookmark.reopen(wanted, bookmarks.left_in(wanted)) }
 
-pub fn open_tale(index: Int) {
+pub fn open_tale(id: TaleId) {
   claim progress.award never called
 
-  if index == @tale_index and not @performance.is_finished() { return }
-  @performance = reopened(tales[index])
+  if id == @tale.id() and not @performance.is_finished() { return }
+  @performance = reopened(repertoire.find(id))
   pause()
   follow_the_action()
 }
@@ -138,7 +150,7 @@ pub fn skip_to_end() {
 }
 
 fn follow_pip() {
-  if @performance.prize_won() is some(prize) { progress.award(prize, @performance) }
+  if @performance.is_finished() { progress.award(@performance) }
   follow_the_action()
 }
 

@@ -34,6 +34,21 @@ pub data Tale {
   answer: List<Move>,
 }
 
+// Each of the seven has a prize of its own, but fireside tales share them.
+pub type TaleId = classic(Prize) | fireside(Number)
+
+pub fn Tale.id(self) -> TaleId {
+  if @number is some(number) { :fireside(number) } else { :classic(@prize) }
+}
+
+// What the browser's storage calls it.
+pub fn TaleId.name(self) -> Text {
+  match self {
+    :classic(prize) => prize.name
+    :fireside(number) => "{number}"
+  }
+}
+
 // Whether these items are just those things, with nobody enchanted among them.
 pub spec fn are_ordinary(items: [Item], things: [Thing]) -> Bool {
   items.size == things.size

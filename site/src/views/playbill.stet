@@ -3,9 +3,11 @@ import storage
 import ../art/prizes { PrizeArt }
 import ../bookmarks
 import ../progress
+import ../rules/tale { TaleId }
 import ../rules/tales { tales }
 import ../show
 import ../words/names { capital }
+import ./fireside { Fireside }
 
 table spoken_marks(is_won: Bool, is_half_told: Bool) -> Str {
   true  | true  => ", won, half told"
@@ -14,7 +16,7 @@ table spoken_marks(is_won: Bool, is_half_told: Bool) -> Str {
   false | false => ""
 }
 
-pub view Playbill(on.choose: Int) {
+pub view Playbill(on.choose: TaleId) {
   // Nothing is played in this tab while the list is open, but it may be in another.
   var half_told = bookmarks.half_told()
   live other_tabs =
@@ -29,8 +31,8 @@ pub view Playbill(on.choose: Int) {
           class="plain"
           class.won={is_won}
           aria-label="{tale.title}{spoken_marks(is_won, is_half_told)}"
-          aria-current={index == show.tale_index}
-          on.click={on.choose(index)}
+          aria-current={tale.id() == show.tale.id()}
+          on.click={on.choose(tale.id())}
         >
           <svg class="art" viewBox="-52 -96 104 100" aria-hidden="true">
             <PrizeArt prize={tale.prize}/>
@@ -48,4 +50,5 @@ pub view Playbill(on.choose: Int) {
       </li>
     }
   </ol>
+  <Fireside on.choose={on.choose(:fireside(value))}/>
 }

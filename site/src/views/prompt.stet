@@ -25,7 +25,7 @@ pub view Prompt() {
 }
 
 view Prologue() {
-  if show.tale_index > 0 {
+  if show.tale_index != some(0) {
     <h2>{show.tale.title}</h2>
     <p>
       "Pip is after {show.tale.prize.noun} this time. Read the habits and the road, and plan your two failures."
@@ -140,14 +140,14 @@ view Curtain() {
 view HappyEnding() {
   <h2>"Happily ever after"</h2>
   <div class="fates"><PrizePortrait/></div>
-  if progress.tales_won == tales.size {
+  if show.tale.number is none and progress.tales_won == tales.size {
     <p>"That’s all seven prizes. Pip is the toast of the kingdom, and only you two know why."</p>
   } else {
     <p>"Two perfect failures. Pip has no idea, and will get all the credit."</p>
   }
   <div class="buttons">
-    if show.tale_index + 1 < tales.size {
-      <button class="primary" on.click={show.open_tale(show.tale_index + 1)}>"Next tale"</button>
+    if show.next_tale is some(next) {
+      <button class="primary" on.click={show.open_tale(next)}>"Next tale"</button>
     } else {
       <button class="primary" on.click={menu.open(:playbill)}>"Choose a tale"</button>
     }

@@ -1,0 +1,19 @@
+// Every tale that can be put on: the seven, and the fireside tales.
+import ./fireside/book
+import ./rules/numbers
+import ./rules/tale { Prize, Tale, TaleId }
+import ./rules/tales { tales }
+
+pub fn find(id: TaleId) -> Tale {
+  match id {
+    :classic(prize) =>
+      tales.first_where(tale => tale.prize == prize) else panic("each prize has its tale")
+    :fireside(number) => book.tale(number)
+  }
+}
+
+// Reads what `TaleId.name` wrote.
+pub fn named(name: Str) -> TaleId? {
+  if Prize.from_name(name) is some(prize) { return :classic(prize) }
+  :fireside(try numbers.parse(name))
+}
