@@ -3,8 +3,7 @@ import ./progress
 import ./repertoire
 import ./rules/bookmark
 import ./rules/performance { Performance }
-import ./rules/tale { Prize, Tale, TaleId }
-import ./rules/tales { tales }
+import ./rules/tale { Tale, TaleId }
 
 // Each tale has a key of its own, so another tab's save or a damaged text can't cost the others.
 pub const key_prefix = "telling/"
@@ -18,20 +17,21 @@ data Unsaved { text: Text, in_place_of: Text? }
 var unsaved = Map<TaleId, Unsaved>()
 
 // This is looked up each time, since another tab may have played on.
+fn text_left_in(id: TaleId) -> Text? {
+  saved = Storage.get(:local, key_of(id))
+  if @unsaved.get(id) is some(newer) and newer.in_place_of == saved { newer.text } else { saved }
+}
+
 pub fn left_in(tale: Tale) -> Performance? {
   claim if result is some(left) { left.tale == tale }
 
-  saved = Storage.get(:local, key_of(tale.id()))
-  if @unsaved.get(tale.id()) is some(newer) and newer.in_place_of == saved {
-    return bookmark.from_text(tale, newer.text)
-  }
-
-  bookmark.from_text(tale, try saved)
+  bookmark.from_text(tale, try text_left_in(tale.id()))
 }
 
-// The prizes of the tales that are half told.
-pub fn half_told() -> List<Prize> {
-  tales.filter(tale => left_in(tale) is some(left) and left.is_half_told()).map(tale => tale.prize)
+// The tales that are half told, in order. A fireside tale is only made up if it has been opened.
+pub fn half_told() -> List<Tale> {
+  opened = repertoire.ids().filter(id => text_left_in(id) is not none).map(repertoire.find)
+  opened.filter(tale => left_in(tale) is some(left) and left.is_half_told())
 }
 
 // A tab goes by its own last tale, so that a reload doesn't put it in another tab's.

@@ -1,12 +1,172 @@
 // Playing the fireside tales, and what's kept of them.
-import test_tabs { BrowserTab, css, open_tab, role, wait }
+import test_tabs { BrowserTab, css, open_tab, wait }
 import ./fireside/book
+import ./rules/numbers { Number }
 import ./playing {
-  fail_well, fireside_title, heading, make_moves, offend_the_first_folk, open_fireside, play_answer,
-  press, tally, title, type_number, win_fireside,
+  fail_well, fireside_title, heading, make_moves, offend_the_first_folk, open_fireside, play,
+  play_answer, press, tally, title, type_number, win_fireside,
 }
 
 with test_tabs
+
+// What the list of tales shows in one of its parts.
+fn listed(tab: BrowserTab, selector: Str) -> List<Text> {
+  tab.click("Tales")
+  texts = tab.texts(css(selector))
+  tab.click("Close")
+  texts
+}
+
+fn counts(tab: BrowserTab) -> List<Text> { listed(tab, ".count") }
+
+fn half_told(tab: BrowserTab) -> List<Text> { listed(tab, ".begun li") }
+
+fn entry(number: Number) -> Text { "{number}. {book.tale(number).title}" }
+
+test "each length opens its first tale" {
+  (length, number, stops) = each(("Short", 1, 3), ("Middling", 301, 4), ("Long", 601, 5))
+  tab = open_tab("/")
+  expect counts(tab) == ["0 of 300", "0 of 300", "0 of 300"] and half_told(tab) == []
+  press(tab, ["Tales", length])
+  expect title(tab) == fireside_title(number) and tab.count(css(".stop")) == stops
+}
+
+test "the hint's answer wins a Long tale, which is counted once, and apart from the seven" {
+  tab = open_tab("/")
+  press(tab, ["Tales", "Long", "Hint", "Another hint", "Just tell me"])
+  expect tab.texts(css(".hint")) == [
+    "On the untouched road, Pip would be stopped at the wood, by going off with the witch.",
+    "In one telling that works, Agnes fails at the wood.",
+  ]
+  expect tab.texts(css(".answer li")).map(line => Text(line.cut('.').0)) == [
+    "Agnes criticized the witch’s baking",
+    "Bruno pocketed Agnes the gingerbread doll",
+    "Bruno walked on to the river",
+    "Bruno walked on to the gate",
+    "Bruno flung the honeypot at the giant, and left a coin lying in the dust",
+  ]
+
+  tab.click("Close")
+  for round in 0..2 {
+    if round > 0 { open_fireside(tab, 601) }
+    play(
+      tab,
+      "Criticize the witch’s baking",
+      "Pocket Agnes the gingerbread doll, Walk on, Walk on, Fling the honeypot at the giant",
+    )
+    expect heading(tab) == "Happily ever after" and tally(tab) == ["0/7"]
+    expect counts(tab) == ["0 of 300", "0 of 300", "1 of 300"] and listed(tab, ".won") == []
+  }
+
+  tab.click("Next tale")
+  expect title(tab) == fireside_title(602)
+}
+
+test "a length that's all won opens its first" {
+  tab = open_tab("/")
+  for number in 301..=600 { tab.store(:local, "won/{number}", "won") }
+  expect counts(tab) == ["0 of 300", "300 of 300", "0 of 300"]
+  press(tab, ["Tales", "Middling"])
+  expect title(tab) == "{fireside_title(301)} won"
+}
+
+test "tales that share a prize share nothing else" {
+  expect book.tale(9).prize == :harp and book.tale(10).prize == :harp
+  tab = open_tab("/")
+  press(tab, ["Tales", "The Stepping Stone", "Send Agnes out", "Walk on", "Drop the key"])
+  open_fireside(tab, 10)
+  offend_the_first_folk(tab)
+  open_fireside(tab, 9)
+  offend_the_first_folk(tab)
+  tab.reload()
+  expect title(tab) == fireside_title(9) and tab.is_visible("Send Bruno out")
+  expect half_told(tab) == [entry(9), entry(10)]
+  expect listed(tab, "button:has(.half-told) b") == ["2. The Stepping Stone"]
+
+  tab.click("Undo")
+  play_answer(tab, 9)
+  expect half_told(tab) == [entry(10)]
+  press(tab, ["Tales", entry(10)])
+  expect title(tab) == fireside_title(10) and tab.is_visible("Send Bruno out")
+  press(tab, ["Tales", "The Stepping Stone, half told"])
+  expect heading(tab) == "Agnes is a stone" and tally(tab) == ["0/7"]
+}
+
+test "wins come from every tab, and a damaged telling costs nothing but itself" {
+  (first, second) = (open_tab("/"), open_tab("/"))
+  win_fireside(first, 1)
+  win_fireside(second, 2)
+  third = open_tab("/")
+  expect counts(third)[0] == "2 of 300"
+  press(third, ["Tales", "Short"])
+  expect title(third) == fireside_title(3)
+  offend_the_first_folk(third)
+  open_fireside(third, 4)
+  offend_the_first_folk(third)
+
+  third.store(:local, "telling/3", each(`{"moves":[`, `{"moves":["walk_on"],"phase":"curtain"}`))
+  third.reload()
+  expect title(third) == fireside_title(4) and third.is_visible("Send Bruno out")
+  expect half_told(third) == [entry(4)] and counts(third)[0] == "2 of 300"
+  open_fireside(third, 3)
+  expect third.is_visible("Send Agnes out")
+}
+
+test "walks that end at once in different tabs are all counted, and an open list keeps up" {
+  reader = open_tab("/")
+  reader.click("Tales")
+  numbers: List<Number> = [1, 1, 2, 301]
+  tabs = numbers.map(_ => open_tab("/"))
+  for i, tab in tabs {
+    open_fireside(tab, numbers[i])
+    if tab.is_visible("Play") {
+      tab.click("Play")
+      continue
+    }
+
+    tab.click("Send Agnes out")
+    make_moves(tab, book.tale(numbers[i]), book.tale(numbers[i]).answer)
+  }
+
+  expect reader.texts(css(".begun li")) == [entry(1), entry(2), entry(301)]
+  wait(2m)
+  expect reader.texts(css(".count")) == ["2 of 300", "1 of 300", "0 of 300"]
+  expect reader.count(css(".begun li")) == 0
+}
+
+test "a save from before the fireside tales opens as it did" {
+  tab = open_tab("/")
+  tab.store(:local, "prizes", `{"prizes":["bird","harp"]}`)
+  tab.store(:local, "last-on", "water")
+  tab.store(
+    :local,
+    "telling/water",
+    `{"moves":[{"pocket":{"thing":"apple"}},{"pocket":{"thing":"coin"}},"walk_on","walk_on",`
+      + `{"blunder":{"drop":{"thing":"coin"}}},"walk_on"],"phase":"choosing"}`,
+  )
+  tab.reload()
+  expect title(tab) == "Tale 7: The Water of Life" and heading(tab) == "Bruno at the crossroads"
+  expect tally(tab) == ["2/7"] and half_told(tab) == []
+  expect counts(tab) == ["0 of 300", "0 of 300", "0 of 300"]
+}
+
+test "all of the list fits a phone" {
+  width = each(390, 320)
+  tab = open_tab("/")
+  tab.resize(width, 700)
+  open_fireside(tab, 638)  // It has the longest title.
+  offend_the_first_folk(tab)
+  tab.click("Tales")
+  type_number(tab, "frog")
+  expect not tab.overflows_horizontally(css("html"))
+    and not tab.overflows_horizontally(css("dialog"))
+  for box in tab.bounding_boxes(css("dialog :is(button, input, p)")) {
+    expect box.x >= 0.0 and box.x + box.width <= F64(width)
+  }
+
+  tab.click(entry(638))
+  expect tab.count(css("dialog")) == 0
+}
 
 test "a number that isn't a tale's gets a message, and changes nothing" {
   tab = open_tab("/")
@@ -36,6 +196,9 @@ test "Next tale wraps round within a length, and a reload starts a finished tale
   tab.reload()
   expect title(tab) == "{fireside_title(1)} won" and tab.is_visible("Send Agnes out")
   expect tally(tab) == ["0/7"] and tab.stored(:local, "prizes") is none
+  expect counts(tab) == ["2 of 300", "0 of 300", "0 of 300"]
+  press(tab, ["Tales", "Short"])
+  expect title(tab) == fireside_title(2)
 }
 
 test "Next tale skips what's won, and with none left it's Choose a tale" {

@@ -1,10 +1,48 @@
 // The fireside part of the list of tales.
-import ../rules/numbers { Number }
+import ../progress
+import ../rules/numbers { Length, Number, per_length }
+import ../rules/tale { Tale }
+import ../show
 
-pub view Fireside(on.choose: Number) {
+pub view Fireside(half_told: [Tale], on.choose: Number) {
+  begun = half_told.filter_map(tale => (try tale.number, tale.title))
+
   <section class="fireside" aria-labelledby="fireside-heading">
     <h2 id="fireside-heading">"Nine hundred fireside tales"</h2>
+    <div class="lengths">
+      for length in Length.all {
+        <button
+          class="plain"
+          aria-label={length.title}
+          aria-describedby="won-{length.name}"
+          on.click={on.choose(length.to_open(progress.fireside_wins))}
+        >
+          <b>{length.title}</b>
+          <small>"{length.stops} stops"</small>
+          <small id="won-{length.name}">
+            <span class="count">"{length.count_won(progress.fireside_wins)} of {per_length}"</span>
+            " won"
+          </small>
+        </button>
+      }
+    </div>
     <NumberForm on.choose={on.choose(value)}/>
+    if not begun.is_empty() {
+      <h3 class="eyebrow">"Half told"</h3>
+      <ul class="begun">
+        for (number, title) in begun key number {
+          <li>
+            <button
+              class="plain"
+              aria-current={show.tale.number == some(number)}
+              on.click={on.choose(number)}
+            >
+              "{number}. {title}"
+            </button>
+          </li>
+        }
+      </ul>
+    }
   </section>
 }
 

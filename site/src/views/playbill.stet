@@ -25,7 +25,7 @@ pub view Playbill(on.choose: TaleId) {
   <ol>
     for index, tale in tales key index {
       is_won = progress.has_won(tale.prize)
-      is_half_told = @half_told.has(tale.prize)
+      is_half_told = @half_told.any(other => other.id() == tale.id())
       <li>
         <button
           class="plain"
@@ -50,5 +50,5 @@ pub view Playbill(on.choose: TaleId) {
       </li>
     }
   </ol>
-  <Fireside on.choose={on.choose(:fireside(value))}/>
+  <Fireside half_told={@half_told} on.choose={on.choose(:fireside(value))}/>
 }
