@@ -40,6 +40,8 @@ pub fn last_on() -> Tale? {
   repertoire.find(try repertoire.named(name))
 }
 
+pub fn was_last_here(id: TaleId) -> Bool { Storage.get(:session, last_on_key) == some(id.name()) }
+
 pub fn keep(performance: Performance) {
   // It never writes to the list of prizes, or over another tale's telling.
   claim before Storage.set(_, key, _) { key != progress.prizes_key }

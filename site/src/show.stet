@@ -1,4 +1,5 @@
 // The performance that's on, and where the player is looking.
+import ./address
 import ./bookmarks
 import ./progress
 import ./repertoire
@@ -85,6 +86,7 @@ pub live narration: Text = match @phase {
 }
 
 fn tale_to_open() -> Tale {
+  if address.linked() is some(number) { return repertoire.find(:fireside(number)) }
   if bookmarks.last_on() is some(last) {
     // A fireside tale is opened even if it was finished, and then starts afresh.
     if last.number is not none or bookmarks.left_in(last)?.is_finished() != some(true) {
@@ -93,6 +95,13 @@ fn tale_to_open() -> Tale {
   }
 
   tales[progress.first_unwon() else 0]
+}
+
+// Following a link opens a tale, just as picking it does. A reload of that address doesn't.
+task remember_the_link {
+  if address.linked() is not none and not bookmarks.was_last_here(@tale.id()) {
+    bookmarks.keep(@performance)
+  }
 }
 
 fn reopened(wanted: Tale) -> Performance { bookmark.reopen(wanted, bookmarks.left_in(wanted)) }

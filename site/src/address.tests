@@ -1,0 +1,104 @@
+import test_tabs { BrowserTab, css, open_tab }
+import ./playing {
+  fireside_title, heading, offend_the_first_folk, open_fireside, play_answer, press, title,
+  win_fireside,
+}
+
+with test_tabs
+
+const message = "A fireside tale’s number is a whole number from 1 to 900."
+
+fn agnes_at_the_wood() -> BrowserTab {
+  tab = open_tab("/")
+  press(tab, ["Send Agnes out", "Walk on"])
+  tab
+}
+
+fn all_that_is_set_out(tab: BrowserTab) -> List<Text> {
+  press(tab, ["Hint", "Another hint", "Just tell me"])
+  said = tab.texts(css(".tale-title, .narration, .habits, .road, .cast, .hint, .answer"))
+  tab.click("Close")
+  said
+}
+
+test "a link opens the tale that its number does anywhere, and can be left again" {
+  other = open_tab("/", browser: "other")
+  win_fireside(other, 411)
+  press(other, ["Tales", "The Water of Life", "Send Agnes out", "Walk on"])
+  open_fireside(other, 412)
+  expect other.address() == "/?fireside=412"
+
+  tab = agnes_at_the_wood()
+  tab.visit("/?fireside=412")
+  expect title(tab) == "Fireside tale 412: The Key at the Cottage" and not tab.is_visible(message)
+  expect all_that_is_set_out(tab) == all_that_is_set_out(other)
+  press(tab, ["Tales", "The Wolf and the Toll, half told"])
+  expect heading(tab) == "Agnes at the wood" and tab.address() == "/"
+  tab.reload()
+  expect heading(tab) == "Agnes at the wood" and tab.address() == "/"
+}
+
+test "a link opens the visitor's own telling, ahead of the tale that was last on" {
+  tab = open_tab("/")
+  open_fireside(tab, 412)
+  offend_the_first_folk(tab)
+  open_fireside(tab, 7)
+  expect heading(open_tab("/?fireside=412")) == "Agnes is a key"
+  expect heading(open_tab("/?fireside=412", browser: "friend")) == "The Key at the Cottage"
+  expect title(tab) == fireside_title(7) and tab.address() == "/?fireside=7"
+}
+
+test "a bad number in the address gets the message, and the page opens as usual" {
+  bad = each("901", "frog", "0", "-3", "4.5", "", "bird", "%", "9".repeat(2000))
+  tab = agnes_at_the_wood()
+  tab.visit("/?fireside={bad}")
+  expect tab.is_visible(message) and heading(tab) == "Agnes at the wood" and tab.address() == "/"
+
+  open_fireside(tab, 5)
+  tab.visit("/?fireside={bad}")
+  expect tab.is_visible(message) and title(tab) == fireside_title(5)
+  expect tab.address() == "/?fireside=5"
+}
+
+test "the address ends in the number, however the tale came to be on" {
+  tab = open_tab(each("/?fireside=001", "/?fireside=1&from=mail", "/?fireside=1#top"))
+  expect tab.address() == "/?fireside=1"
+  tab.click("Send Agnes out")
+  play_answer(tab, 1)
+  tab.click("Next tale")
+  expect tab.address() == "/?fireside=2" and open_tab("/").address() == "/?fireside=2"
+}
+
+test "an address that names no fireside tale is left alone" {
+  tab = open_tab("/?from=mail")
+  expect tab.address() == "/?from=mail" and not tab.is_visible(message)
+}
+
+test "following a link makes its tale the last on, but reloading it doesn't" {
+  first = agnes_at_the_wood()
+  linked = open_tab("/?fireside=412")
+  expect title(open_tab("/")) == fireside_title(412)
+  first.click("Walk on")
+  linked.reload()
+  expect title(linked) == fireside_title(412) and heading(open_tab("/")) == "Agnes at the river"
+}
+
+test "a link works in a browser that won't save" {
+  tab = agnes_at_the_wood()
+  tab.set_storage_full(true)
+  tab.visit("/?fireside=412")
+  tab.reload()
+  expect title(tab) == fireside_title(412)
+}
+
+test "a link to a saved happy ending wins nothing" {
+  tab = open_tab("/")
+  win_fireside(tab, 1)
+  finished = tab.stored(:local, "telling/1") else panic("the telling wasn't saved")
+
+  friend = open_tab("/", browser: "friend")
+  friend.store(:local, "telling/1", finished)
+  friend.visit("/?fireside=1")
+  expect title(friend) == fireside_title(1) and friend.is_visible("Send Agnes out")
+  expect friend.stored(:local, "won/1") is none and tab.stored(:local, "won/1") is not none
+}
