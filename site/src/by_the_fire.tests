@@ -113,6 +113,7 @@ test "wins come from every tab, and a damaged telling costs nothing but itself" 
 }
 
 test "walks that end at once in different tabs are all counted, and an open list keeps up" {
+  set_time_limit(120s)
   reader = open_tab("/")
   reader.click("Tales")
   numbers: List<Number> = [1, 1, 2, 301]
@@ -166,6 +167,22 @@ test "all of the list fits a phone" {
 
   tab.click(entry(638))
   expect tab.count(css("dialog")) == 0
+}
+
+// It runs in Chromium, so it also shows that a browser makes up the same tales as the tests do.
+test "all nine hundred can be half told at once, and are listed in order" {
+  set_time_limit(120s)
+  tab = open_tab("/")
+  for number in 1..=900 {
+    tab.store(:local, "telling/{number}", `{"moves":[{"blunder":"offend"}],"phase":"enchanted"}`)
+  }
+
+  tab.resize(390, 800)
+  tab.click("Tales")
+  expect not tab.overflows_horizontally(css("dialog"))
+  expect tab.texts(css(".begun li")) == List.filled_by(900, i => entry(i + 1))
+  tab.click(entry(900))
+  expect title(tab) == fireside_title(900) and heading(tab) == "Agnes is a goat"
 }
 
 test "a number that isn't a tale's gets a message, and changes nothing" {

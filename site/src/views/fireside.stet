@@ -55,6 +55,8 @@ view NumberForm(on.choose: Number) {
   }
 
   <form on.submit={submit()}>
+    // Below the field, this could be past the foot of the list and out of sight.
+    if @is_refused { <p role="alert">{numbers.bad_number_message}</p> }
     <label for="fireside-number">"Fireside tale number"</label>
     <input
       id="fireside-number"
@@ -68,6 +70,5 @@ view NumberForm(on.choose: Number) {
       }
     />
     <button>"Open"</button>
-    if @is_refused { <p role="alert">{numbers.bad_number_message}</p> }
   </form>
 }

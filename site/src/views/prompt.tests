@@ -1,5 +1,6 @@
 import test_tabs { BoundingBox, BrowserTab, css, open_tab, wait }
-import ../playing { fail_well, make_moves, narration, press, send_elders }
+import ../fireside/book
+import ../playing { fail_well, make_moves, narration, open_fireside, press, send_elders }
 import ../rules/elders { Move }
 import ../rules/tale { Tale }
 import ../rules/tales { playings, tales }
@@ -63,11 +64,19 @@ fn fullest_walks(tale: Tale) -> List<List<Move>> {
 test "no button at the curtain is where one was during Pip's walk" {
   set_time_limit(5m)
   (width, height) = each((1280, 800), (870, 560), (740, 360), (390, 800), (320, 568))
-  tale = tales[5]  // It has all three kinds of ending.
+
+  // The first has all three kinds of ending, and no tale has a fuller basket than the second.
+  tale: Tale = each(tales[5], book.tale(881))
   tab = open_tab("/")
   tab.resize(width, height)
   tab.set_frame_rate(4)
-  press(tab, ["Tales", tale.title, "Send Agnes out"])
+  if tale.number is some(number) {
+    open_fireside(tab, number)
+  } else {
+    press(tab, ["Tales", tale.title])
+  }
+
+  tab.click("Send Agnes out")
   for moves in fullest_walks(tale) {
     make_moves(tab, tale, moves)
     tab.click("Pause")
