@@ -9,8 +9,8 @@ import ./views/menu { Menu }
 import ./views/prompt { Prompt }
 import ./views/road { Road }
 
-// Nothing is saved but by `award`, whose callers have to prove that the prize was won, and by
-// `keep`, which is proved never to write to the list of prizes.
+// Nothing is saved but by `award`, whose callers have to prove that the tale was won, and by
+// `keep`, which is proved never to write to the list of prizes or to a fireside win.
 claim never uses Storage.set except [progress.award, bookmarks.keep]
 
 view Page() {

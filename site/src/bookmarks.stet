@@ -43,8 +43,9 @@ pub fn last_on() -> Tale? {
 pub fn was_last_here(id: TaleId) -> Bool { Storage.get(:session, last_on_key) == some(id.name()) }
 
 pub fn keep(performance: Performance) {
-  // It never writes to the list of prizes, or over another tale's telling.
+  // It never writes to the list of prizes, to a fireside win, or over another tale's telling.
   claim before Storage.set(_, key, _) { key != progress.prizes_key }
+  claim before Storage.set(_, key, _) { progress.win_under(key) is none }
   claim before Storage.set(_, key, _) {
     every other: TaleId { other == performance.tale.id() or key != key_of(other) }
   }

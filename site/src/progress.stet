@@ -33,11 +33,9 @@ pub fn first_unwon() -> Int? { tales.find_where(tale => not has_won(tale.prize))
 // moment.
 const win_prefix = "won/"
 
-pub fn key_of_win(number: Number) -> Text { "{win_prefix}{number}" }
+pub fn win_under(key: Str) -> Number? { numbers.parse(try key.strip_prefix(win_prefix)) }
 
-fn read_wins() -> List<Number> {
-  Storage.keys(:local).filter_map(key => numbers.parse(try key.strip_prefix(win_prefix)))
-}
+fn read_wins() -> List<Number> { Storage.keys(:local).filter_map(key => win_under(key)) }
 
 var saved_wins = read_wins()
 live other_tabs = storage.watch(win_prefix, on.outside_change: @saved_wins = read_wins())
@@ -65,8 +63,11 @@ fn shelve(prize: Prize, won_in: Performance) {
 fn count_win(number: Number, won_in: Performance) {
   proved require won_in.is_finished() and won_in.tale.number == some(number)
 
+  // It saves just this win, and never takes one away, or writes over a prize or a telling.
+  claim before Storage.set(_, key, text) { win_under(key) == some(number) and text is not none }
+
   if @saved_wins.has(number) { return }
-  if Storage.set(:local, key_of_win(number), "won") {
+  if Storage.set(:local, "{win_prefix}{number}", "won") {
     @saved_wins = read_wins()
   } else {
     @unsaved_wins.push(number)

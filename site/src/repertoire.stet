@@ -23,3 +23,8 @@ pub fn named(name: Str) -> TaleId? {
   if Prize.from_name(name) is some(prize) { return :classic(prize) }
   :fireside(try numbers.parse(name))
 }
+
+test "each of the 907 is found by its id, and its id by its name" {
+  expect Set.of(ids()).size == 907
+  expect ids().all(id => find(id).id() == id and named(id.name()) == some(id))
+}

@@ -20,6 +20,8 @@ fn read_entry(line: Str) -> Entry {
 
 // The answer is played each time, so a tale that it doesn't win can't be opened.
 pub fn tale(number: Number) -> FairTale {
+  claim result.number == some(number)
+
   entry = entries[number - 1]
   drafted = draft(length_of(number), entry.seed)
   answer = moves_chosen(drafted, entry.choices)

@@ -78,10 +78,10 @@ fn judge(tale: Tale, length: Length) -> List<Move>? {
 }
 
 fn choices_for(tale: Tale, answer: [Move]) -> Text {
-  var telling = tale.begin(), choices = ""
-  for move in answer {
-    choices.add((telling.moves().find(move) else panic("the answer was played")).hex(1))
-    telling.play(move)
+  var choices = ""
+  for made, move in answer {
+    choice = tale.after(answer[..made])?.moves().find(move) else panic("the answer was played")
+    choices.add(choice.hex(1))
   }
 
   choices
