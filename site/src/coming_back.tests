@@ -1,7 +1,9 @@
 // That going away makes no difference, by comparing with a browser that never does.
 import random
 import test_tabs { BrowserTab, css, open_tab, wait }
-import ./playing { press }
+import ./fireside/book
+import ./playing { open_fireside, press }
+import ./rules/tale { Tale }
 import ./rules/tales { tales }
 import ./words/story
 
@@ -15,13 +17,20 @@ fn all_that_is_said(tab: BrowserTab) -> List<Text> {
   told + tab.texts(css(".tale-title, .cast, .narration, .cards, .road, .in-view h3, [disabled]"))
 }
 
+// The seven, and then a fireside tale that has the same prize as the second.
+const playlist: List<Tale> = tales.map(tale => Tale { ..tale }) + [book.tale(601)]
+
 fn pick(tab: BrowserTab, index: Int) {
-  press(tab, ["Tales", css("dialog li:nth-child({index + 1}) button")])
+  if playlist[index].number is some(number) {
+    open_fireside(tab, number)
+  } else {
+    press(tab, ["Tales", css("dialog ol li:nth-child({index + 1}) button")])
+  }
 }
 
 // The buttons that play a tale's answer, up to Pip's last step.
 fn presses_to_win(index: Int) -> List<Text> {
-  tale = tales[index]
+  tale = playlist[index]
   var telling = tale.begin(), labels: List<Text> = ["Send Agnes out"]
   for move in tale.answer {
     labels.push(story.command(move, telling.road[telling.at]))
@@ -34,7 +43,7 @@ fn presses_to_win(index: Int) -> List<Text> {
 
 test "a tale that's left after every step is just as if it had never been" {
   set_time_limit(120s)
-  index = each(0..7)
+  index = each(0..8)
   (stayer, rover) = (open_tab("/", browser: "stayer"), open_tab("/", browser: "rover"))
   for tab in [stayer, rover] { pick(tab, index) }
 
@@ -64,17 +73,19 @@ fn press_one(tab: BrowserTab, roll: Int) {
 
 test "whatever is pressed in two tales, each is as if it had a browser to itself" {
   set_time_limit(120s)
-  var dice = random.new(each(1, 2, 3))
+  (seed, pair) = each((1, [0, 1]), (2, [0, 1]), (3, [0, 1]), (4, [7, 1]))
+  var dice = random.new(seed)
   stayers = [open_tab("/", browser: "first"), open_tab("/", browser: "second")]
-  pick(stayers[1], 1)
+  for i, tab in stayers { pick(tab, pair[i]) }
   rover = open_tab("/", browser: "rover")
+  pick(rover, pair[0])
   var on = 0
   for _ in 0..50 {
     match dice.below(6) {
       0 => rover.reload()
       1 => {
         on = dice.below(2)
-        pick(rover, on)
+        pick(rover, pair[on])
       }
       else => {
         roll = dice.below(100)
@@ -86,7 +97,7 @@ test "whatever is pressed in two tales, each is as if it had a browser to itself
 
     // A finished tale would start afresh on being left, so it's begun again in both.
     if rover.is_visible("Happily ever after") {
-      for tab in [rover, stayers[on]] { pick(tab, on) }
+      for tab in [rover, stayers[on]] { pick(tab, pair[on]) }
     }
   }
 }
