@@ -23,18 +23,21 @@ It's written in Stet, whose pages are experimental, and needs Node 22.15 or late
 - **Tales** shows how many of each length are won, and opens its lowest unwon number, or its first if all are won. It takes a typed number too, and lists the half-told ones, lowest first.
 - The heading marks a fireside tale that's won. "Next tale" opens the next unwon number of that length, wrapping round. With none left, it's "Choose a tale".
 - While one is on, the address ends in `?fireside=412`, and otherwise names none. Opening that address opens that tale, ahead of the one last on, with the visitor's own telling.
-- Anything but a whole number from 1 to 900, typed or in the address, gets a message giving the range, and changes nothing.
+- Anything but a whole number from 1 to 900, typed or in the address, gets a message giving the range, and changes nothing. Spaces round it and zeros before it don't matter.
+- A change of tale adds nothing to the browser's history.
+
+A good Long tale takes hundreds of drafts to find, so the search was run once. site/src/fireside/book.txt has the seed and the answer that it found for each number, and the page drafts the tale from that seed. People have these numbers in their saves and links, so a change to the book, the drafting, or the order of the places, folk, habits or prizes fails a test. `stet build slow/write_book.stet && tmp/write_book` prints the book again, in a minute or two.
 
 ## What's kept
 
 - Each tale, fireside or not, keeps its own telling through a change of tale and a reload, with nothing to press: the moves, whose turn it is, and how far Pip has walked. What was taken back stays taken back, and Undo still goes back to the start.
 - A tale opens where it was left, with the tree turned to the action. Pip's walk comes back paused, and an unhappy ending comes back with its buttons.
 - A telling that reached its happy ending is finished, and picking that tale starts it afresh. Otherwise, picking the tale that's on only closes the list.
-- A reload opens the tale that was last on. If that one was finished, or there's none, it opens the first of the seven that isn't won. But a finished fireside tale starts afresh itself.
-- Fireside wins are kept by number, and counted once, from any tab. The tally out of 7 counts only the seven.
+- A reload opens the tale that was last on. If that one was finished, or there's none, it opens the first of the seven that isn't won. But a finished fireside tale starts afresh itself, in a new tab too.
+- Fireside wins are kept by number, and counted once, from any tab. The tally out of 7 counts only the seven. If the browser won't save a win, the page says so, and counts it while it's open.
 - **Tales** marks a tale as "half told" when it has an unfinished telling of at least one move, even if it's also won.
 - Where two tabs are on the same tale, the one that acted last is saved, and each step of Pip's counts as acting. That's the telling that **Tales** marks and opens, but no tab changes what's on stage in another.
-- The tale that was last on is the last that was opened or played in that tab. A tab that has done neither takes the last from any tab.
+- The tale that was last on is the last that was opened or played in that tab. A tab that has done neither takes the last from any tab. Following a link to a fireside tale counts as opening it.
 - A saved telling that can't be read, or that the rules couldn't have produced, is dropped whole, and its tale starts afresh. If the browser won't save, tellings are kept for as long as the page is open.
 
 ## The rules that it keeps
@@ -51,10 +54,22 @@ It's written in Stet, whose pages are experimental, and needs Node 22.15 or late
 - Proved: replaying the stored moves gives the same road as making them one by one.
 - Tested: that the cards and the basket on the page keep step, all through each tale's answer.
 
-**Each tale has a pair of failures that works.**
+**Each of the seven has a pair of failures that works.**
 - Checked in every build: each tale's answer is played, and the build stops if it doesn't win.
 - Tested, by trying every way to play: Pip never wins with fewer than two failures, and from one to four pairs work in each tale. All seven are also won through the page's buttons.
 - Tested: where a hint says "must", "only" or the like, that's true of every way to win.
+
+**Every fireside tale can be won, needs both failures, and has hints that are true.**
+- Checked each time one is opened: its answer is played, and it doesn't open unless that wins.
+- Tested, by trying every way to play all 900: everything under "Fireside tales" about their roads, habits, pairs and answers, and that each can be told and shown on the cards. Both hints of each are compared with the story of its walk and its answer.
+
+**A number always means the same tale.**
+- Tested: all that a player is told of the 900 is compared with a digest, and Chromium gives them the same titles. A tale is made from its number alone, and one that's linked to is compared with one that's typed in another browser.
+- Proved: every number from 1 to 900 is read back as itself. That others are refused is tested, as is the address.
+
+**Tales and "Next tale" offer the right number.**
+- Proved: given the numbers that are won, each length counts just its own, and offers its lowest unwon, or its first if all are won. The next tale is the first unwon after this one in the same length, wrapping round, and there's none only if all the others are won.
+- Tested: that wins are read back from storage, from any tab, and that the buttons and the heading go by them.
 
 **The elders always fail, and then Pip walks alone.**
 - Proved: the moves listed for an elder are exactly those that the rules allow, and a failure is always among them. A turn ends in no other way, and no elder gets past the last stop. Agnes fails once and then Bruno does, and Pip only sets out after that.
@@ -65,7 +80,8 @@ It's written in Stet, whose pages are experimental, and needs Node 22.15 or late
 - Proved: Pip passes a stop exactly when no habit was fatal there, no folk bar the way, and the land needs nothing, has a whole bridge or has what it needs to hand. Pip reaches the prize exactly when every stop is passed. Otherwise the ending names the stop where Pip was stopped.
 - Proved: an elder is rescued exactly when Pip reaches the prize, unless they were spent by the other, or eaten or given away by Pip. The ending is the happy one exactly when both are rescued.
 - Proved: a tale's prize counts as won exactly when the curtain falls on its happy ending. No handler can award it without a performance that has won it, and nothing else saves to the list of prizes. Adding a prize to that list keeps the others, and adds no more.
-- Tested: that a prize which is won does get awarded, whether the walk is watched or skipped, and that it's saved and counted once.
+- Proved: a fireside tale never adds to that list, whatever its prize. A fireside win is only saved for a performance of that number that has reached its happy ending, and saving it writes that one win and nothing else.
+- Tested: that a prize or a fireside tale which is won does get awarded, whether the walk is watched or skipped, and that it's saved and counted once.
 
 **No elder is shown as both rescued and enchanted, and a rescue takes nothing else.**
 - Proved: nobody is rescued until Pip's last step is over. A rescue takes the rescued out of the basket and off the ground at every stop, and changes nothing else about either. With nobody rescued, it changes nothing at all.
@@ -76,19 +92,20 @@ It's written in Stet, whose pages are experimental, and needs Node 22.15 or late
 
 **A tale that you come back to is just as you left it.**
 - Proved: the text that's made of any telling reads back as the same moves at the same point. Reopening it changes nothing, unless it reached the happy ending, and then the tale starts afresh.
-- Tested: that every step is saved, that the right text is looked up, which tale a reload opens, and the "half told" marks, with several tabs and with storage that's full. Each tale's answer is played with a reload and a change of tale after every step, and compared with a browser that never left.
+- Tested: that every step is saved, that the right text is looked up, which tale a reload opens, and the "half told" marks, with several tabs and with storage that's full. The answer of each of the seven, and of one fireside tale, is played with a reload and a change of tale after every step, and compared with a browser that never left.
 
 **Nothing done in one tale changes another's telling.**
-- Proved: saving a telling never writes where another tale's is saved.
+- Proved: saving a telling never writes where another tale's is saved, even if they share a prize.
 - Tested: that random presses in two tales, with reloads and changes between them, leave each as if it had a browser to itself, and that tellings which the browser wouldn't save are kept apart too.
 
 **No saved telling shows a false road, takes a prize away or earns one by being opened.**
 - Proved: whatever the text, a telling that's read from it has only allowed moves, and is at a point that fits them. So all that's proved above holds of it.
-- Proved: saving a telling never writes to the list of prizes. No tale opens on a happy ending, and picking one never awards a prize.
-- Tested: that a walk comes back paused, so that it can't win by itself, and that a damaged telling leaves the others and the prizes alone.
+- Proved: saving a telling never writes to the list of prizes or to a fireside win. No tale opens on a happy ending, and picking one never awards a prize.
+- Tested: that a walk comes back paused, so that it can't win by itself, that a link wins nothing, and that a damaged telling leaves the others and the wins alone.
 
 ### Where the proofs stop
 
+- What's proved of the game holds of any tale. Page tests that go through each tale's answer or endings take the seven, and only a few of the fireside tales are played through the buttons.
 - They're about the values that the views are given. Which button calls what, the pace of the walk, the words and the drawings are only tested. The tests read back what's drawn, but how it looks was checked by eye, and the music has been run without being heard.
 - They take the tales as given, and the tables of what's food and what each place needs. Tests count every way to play by its ending, and compare each place's need with its card.
 - They say nothing of a call that panics, though tests follow every way to play and meet no panic. Those about who may award a prize, and what may be saved, also rest on Stet's experimental model of a page.
@@ -104,16 +121,18 @@ It's written in Stet, whose pages are experimental, and needs Node 22.15 or late
 
 ## The code
 
-It's all in site/src, apart from proofs/, where `stet prove` saves the proofs that took a long search, and saved/, where `stet accept` records the types that the browser keeps.
+It's all in site/src, apart from slow/, which has the command that writes the book, proofs/, where `stet prove` saves the proofs that took a long search, and saved/, where `stet accept` records the types that the browser keeps.
 
 | | |
 |-|-|
 | rules/ | The game and its claims, with no vars or views. The tales are in tales.stet, performance.stet has how far one has been played, and bookmark.stet has the text that's saved of that. |
+| fireside/ | Makes up the fireside tales: drafts, their words and hints, the search for good ones, and the book of those that it found. Their numbering is in rules/numbers.stet. |
+| repertoire.stet, address.stet | Finds any tale by its id, and keeps the address in step with the stage. |
 | words/ | Turns scenes, moves and Pip's walk into sentences. |
 | show.stet | Holds the performance that's on, and where the player is looking. |
-| progress.stet, bookmarks.stet | What the browser keeps: the prizes, and where each tale was left. |
+| progress.stet, bookmarks.stet | What the browser keeps: the prizes, the fireside wins, and where each tale was left. |
 | stage/ | The theater. The tree is SVG pages, stood up and turned by CSS. |
 | art/ | The drawings. |
 | views/ | The cards and leaflets round the stage. |
 
-It uses Stet's look, icons and dialog. The road's cards aren't widgets/tabs, since they all have to be read at once, and there are no tooltips, since every fact is already on a card.
+It uses Stet's look, icons, dialog and toasts. The road's cards aren't widgets/tabs, since they all have to be read at once, and there are no tooltips, since every fact is already on a card.
