@@ -2,6 +2,7 @@
 import ./progress
 import ./repertoire
 import ./rules/bookmark
+import ./rules/numbers { Number }
 import ./rules/performance { Performance }
 import ./rules/tale { Tale, TaleId }
 
@@ -45,7 +46,10 @@ pub fn was_last_here(id: TaleId) -> Bool { Storage.get(:session, last_on_key) ==
 pub fn keep(performance: Performance) {
   // It never writes to the list of prizes, to a fireside win, or over another tale's telling.
   claim before Storage.set(_, key, _) { key != progress.prizes_key }
-  claim before Storage.set(_, key, _) { progress.win_under(key) is none }
+  claim before Storage.set(_, key, _) {
+    every number: Number { key != progress.key_of_win(number) }
+  }
+
   claim before Storage.set(_, key, _) {
     every other: TaleId { other == performance.tale.id() or key != key_of(other) }
   }

@@ -2,6 +2,7 @@
 import json { Json }
 import storage
 import widgets/toasts
+import ./bookmarks
 import ./rules/numbers { Number }
 import ./rules/performance { Performance }
 import ./rules/tale { Prize }
@@ -33,9 +34,11 @@ pub fn first_unwon() -> Int? { tales.find_where(tale => not has_won(tale.prize))
 // moment.
 const win_prefix = "won/"
 
-pub fn win_under(key: Str) -> Number? { numbers.parse(try key.strip_prefix(win_prefix)) }
+pub fn key_of_win(number: Number) -> Text { "{win_prefix}{number}" }
 
-fn read_wins() -> List<Number> { Storage.keys(:local).filter_map(key => win_under(key)) }
+fn read_wins() -> List<Number> {
+  numbers.all().filter(number => Storage.get(:local, key_of_win(number)) is not none)
+}
 
 var saved_wins = read_wins()
 live other_tabs = storage.watch(win_prefix, on.outside_change: @saved_wins = read_wins())
@@ -64,10 +67,16 @@ fn count_win(number: Number, won_in: Performance) {
   proved require won_in.is_finished() and won_in.tale.number == some(number)
 
   // It saves just this win, and never takes one away, or writes over a prize or a telling.
-  claim before Storage.set(_, key, text) { win_under(key) == some(number) and text is not none }
+  claim before Storage.set(_, key, text) {
+    text is not none and key != prizes_key and not key.starts_with(bookmarks.key_prefix)
+  }
+
+  claim before Storage.set(_, key, _) {
+    every other: Number { (key == key_of_win(other)) == (other == number) }
+  }
 
   if @saved_wins.has(number) { return }
-  if Storage.set(:local, "{win_prefix}{number}", "won") {
+  if Storage.set(:local, key_of_win(number), "won") {
     @saved_wins = read_wins()
   } else {
     @unsaved_wins.push(number)

@@ -1,13 +1,11 @@
 // Every tale that can be put on: the seven, and the fireside tales.
 import ./fireside/book
-import ./rules/numbers { Length }
+import ./rules/numbers
 import ./rules/tale { Prize, Tale, TaleId }
 import ./rules/tales { tales }
 
 pub fn ids() -> List<TaleId> {
-  var all = tales.map(tale => tale.id())
-  for number in Length.short.first..=Length.long.last { all.push(:fireside(number)) }
-  all
+  tales.map(tale => tale.id()) + numbers.all().map(number => TaleId.fireside(number))
 }
 
 pub fn find(id: TaleId) -> Tale {

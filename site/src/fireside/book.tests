@@ -12,7 +12,7 @@ import ../words/story
 
 fn tales_of(length: Length) -> List<Tale> { numbers_of(length).map(number => tale(number)) }
 
-pub fn all_tales() -> List<Tale> { Length.all.flat_map(tales_of) }
+pub fn all_tales() -> List<Tale> { numbers.all().map(number => tale(number)) }
 
 fn walk_after(told: Tale, moves: [Move]) -> Journey {
   told.journey(told.after(moves) else panic("a move isn't allowed"))

@@ -12,6 +12,8 @@ pub table Length | title: Str | stops: Int | first: Number | last: Number {
 
 claim every length: Length { length.last - length.first + 1 == per_length }
 
+pub fn all() -> List<Number> { List.filled_by(Length.long.last, i => i + 1) }
+
 pub const bad_number_message = "A fireside tale’s number is a whole number from 1 to 900."
 
 // Reads a number that was typed, or that came in an address.
