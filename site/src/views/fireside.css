@@ -16,4 +16,5 @@ small { color: var(--faded-ink); }
 
 form { display: grid; grid-template-columns: auto minmax(4rem, 6rem) auto; align-items: center; justify-content: start; gap: 0.4rem 0.5rem; }
 input { width: 100%; border-color: var(--paper-edge); background: var(--bright-paper); }
+form button { align-self: center; }
 form p { grid-column: 1 / -1; margin: 0; color: var(--red); }
