@@ -13,6 +13,13 @@ Press a stop's card, or an arrow on the stage, to look along the road. **Rules**
 
 It's written in Stet, whose pages are experimental, and needs Node 22.15 or later to build. It has only been tried in Chromium.
 
+## Retrying one elder
+
+- Both unhappy endings offer "Retry only Agnes". It puts her at the first stop of the untouched road, and remembers Bruno's turn from that ending.
+- Once she has failed, "Send Bruno out as before" is offered beside "Send Bruno out". It makes his remembered moves in order, pocketing included. They're moves like any others, for Story, for Undo and for winning.
+- **Her new turn may have made one of his moves impossible,** if she took what he pocketed or no longer opens his way. The ticket doesn't say what happens then. He makes the moves before that one and stops, the card says what he can't do, and you choose for him from there. No move is skipped or swapped for another, since you didn't choose that.
+- His turn is part of that tale's telling, so it stays remembered through Undo, a reload and a change of tale. "Tell it again", "Retry only Bruno" and a happy ending forget it, and another "Retry only Agnes" replaces it. By itself it doesn't make a tale half told.
+
 ## Fireside tales
 
 - 1–300 are Short (three stops), 301–600 Middling (four) and 601–900 Long (five). A number gives the same tale for everyone, always.
@@ -21,6 +28,7 @@ It's written in Stet, whose pages are experimental, and needs Node 22.15 or late
 - No two share both their habits and their order of places. Within each length, every habit and place appears, all four kinds of failure appear in answers, and no sequence of kinds is the answer to over a third.
 - The first hint says where and why Pip would be stopped on the untouched road. The second says where Agnes fails in the answer that follows.
 - **Tales** shows how many of each length are won, and opens its lowest unwon number, or its first if all are won. It takes a typed number too, and lists the half-told ones, lowest first.
+- Until the browser has won a tale of either kind, the opening card keeps its title, but explains the game as the first tale's does, naming its own prize.
 - The heading marks a fireside tale that's won. "Next tale" opens the next unwon number of that length, wrapping round. With none left, it's "Choose a tale".
 - While one is on, the address ends in `?fireside=412`, and otherwise names none. Opening that address opens that tale, ahead of the one last on, with the visitor's own telling.
 - Anything but a whole number from 1 to 900, typed or in the address, gets a message giving the range, and changes nothing. Spaces round it and zeros before it don't matter.
@@ -115,7 +123,7 @@ A good Long tale takes hundreds of drafts to find, so the search was run once. s
 - Each elder fails exactly once, and may pocket things on the way. That's how things get moved.
 - An enchanted elder stays on the road as a thing like any other, and can be stepped on, carried or eaten. Once they're rescued that thing is gone, and each stop is shown by what's left, so a cave that one of them lit is dark again.
 - The elders can slip past folk, but not past the land, so Agnes's failure can open the road for Bruno.
-- Undo and "Retry only Bruno" rewind the telling. Within one, nothing comes undone but the spells.
+- Undo and the two retries rewind the telling. Within one, nothing comes undone but the spells.
 - Cards say "Fail here" until both elders have failed. They call an elder who was spent, eaten or given away "Gone for good", and anything else "Used up".
 - On a phone, Pip's habits come above the choices.
 
