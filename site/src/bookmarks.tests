@@ -1,21 +1,13 @@
 import test_tabs { BrowserTab, css, open_tab, role, wait }
 import ./playing {
-  card, drawn, fail_well, heading, held_by, narration, play, press, send_elders, tally,
+  card, drawn, fail_well, heading, held_by, marked_tales, narration, play, press, send_elders,
+  tally,
 }
 
 with test_tabs
 
 fn is_anything_lying_at(tab: BrowserTab, stop: Int) -> Bool {
   card(tab, stop).any(line => line.starts_with("Lying here"))
-}
-
-// The tales that the list marks, which a screen reader has to be told of too.
-fn marked_tales(tab: BrowserTab) -> List<Text> {
-  tab.click("Tales")
-  marked = tab.texts(css("button:has(.half-told) b"))
-  expect tab.texts(css("button[aria-label$=', half told'] b")) == marked
-  tab.click("Close")
-  marked
 }
 
 fn make_six_moves_for_the_water(tab: BrowserTab) {

@@ -88,3 +88,12 @@ pub fn win_fireside(tab: BrowserTab, number: Number) {
 pub fn offend_the_first_folk(tab: BrowserTab) {
   press(tab, ["Send Agnes out", css(".failure:first-child")])
 }
+
+// The tales that the list marks, which a screen reader has to be told of too.
+pub fn marked_tales(tab: BrowserTab) -> List<Text> {
+  tab.click("Tales")
+  marked = tab.texts(css("button:has(.half-told) b"))
+  expect tab.texts(css("button[aria-label$=', half told'] b")) == marked
+  tab.click("Close")
+  marked
+}

@@ -136,6 +136,11 @@ pub fn retell(failures_kept: FailuresKept) {
   follow_the_action()
 }
 
+pub fn retry_agnes() {
+  @performance.retry_agnes()
+  follow_the_action()
+}
+
 pub fn look_at(stop: Int) {
   @peek = if stop == @action_at { none } else { some(stop) }
   if @peek is not none { pause() }

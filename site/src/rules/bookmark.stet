@@ -5,11 +5,15 @@ import ./performance { Performance, Phase, can_be_resumed }
 import ./tale { Tale }
 
 // The road isn't saved, so it can only ever be what the rules make of the moves.
-data Bookmark { moves: List<Move>, phase: Phase }
+data Bookmark { moves: List<Move>, phase: Phase, remembered: List<Move>? = none }
 Bookmark is Json { is_saved = true }
 
 pub fn to_text(performance: Performance) -> Text {
-  json.encode(Bookmark { moves: performance.moves, phase: performance.phase })
+  json.encode(Bookmark {
+    moves: performance.moves,
+    phase: performance.phase,
+    remembered: performance.remembered,
+  })
 }
 
 // It's none if the text can't be read, or if the rules couldn't have produced what it says.
@@ -17,7 +21,7 @@ pub fn from_text(tale: Tale, text: Str) -> Performance? {
   claim if result is some(performance) { performance.tale == tale }
 
   bookmark = try json.try_decode<Bookmark>(text)
-  Performance.resume(tale, bookmark.moves, bookmark.phase)
+  Performance.resume(tale, bookmark.moves, bookmark.phase, remembered: bookmark.remembered)
 }
 
 // What a tale opens with, given how it was left.

@@ -1,4 +1,4 @@
-import ./performance { after, onward_from }
+import ./performance { after, onward_from, retrying, two_insults }
 import ./tales { tales }
 
 const stone_dropped =
@@ -13,6 +13,13 @@ test "a bookmark holds the moves and the phase" {
 test "every point in every way to play comes back from its text" {
   tale = tales[each(0, 3)]
   expect onward_from(Performance(tale)).all(it => from_text(tale, to_text(it)) == some(it))
+}
+
+test "a remembered turn comes back too, at every point" {
+  retried = retrying(tales[0], two_insults)
+  expect to_text(retried)
+    == `{"moves":[],"phase":"choosing","remembered":[{"blunder":"offend"},{"blunder":"offend"}]}`
+  expect onward_from(retried).all(it => from_text(tales[0], to_text(it)) == some(it))
 }
 
 test "a text that's damaged, or breaks a rule, is dropped whole" {
@@ -30,6 +37,8 @@ test "a text that's damaged, or breaks a rule, is dropped whole" {
     stone_dropped.replace("choosing", "prologue"),
     stone_dropped.replace("choosing", "curtain"),
     stone_dropped.replace(`"choosing"`, `{"watching":0}`),
+    stone_dropped.replace(`"phase"`, `"remembered":7,"phase"`),
+    stone_dropped.replace(`"phase"`, `"remembered":[{"blunder":"offend"}],"phase"`),
     "[".repeat(100_000),
   )
 

@@ -18,6 +18,9 @@ pub type Performance {
   pub readonly tale: Tale,
   pub readonly moves: List<Move>,
   pub readonly phase: Phase,
+  // The telling that "Retry only Agnes" was pressed at the end of. Only Bruno's turn is wanted, but
+  // it takes Agnes's to show that a saved one could have been played in this tale.
+  pub readonly remembered: List<Move>? = none,
 }
   // No move comes after the second failure.
   claim @moves.is_empty() or failures_in(@moves[..@moves.size - 1]) < 2
@@ -64,17 +67,20 @@ pub fn Performance.new(take tale: Tale) -> Performance {
 }
 
 // Takes up a performance where it was left. It's none if the rules couldn't have led there.
-pub fn Performance.resume(take tale: Tale, take moves: List<Move>, phase: Phase) -> Performance? {
+pub fn Performance.resume(
+  take tale: Tale,
+  take moves: List<Move>,
+  phase: Phase,
+  take remembered: List<Move>? = none,
+) -> Performance? {
   claim if result is some(resumed) {
-    resumed.tale == tale and resumed.moves == moves and resumed.phase == phase
+    resumed.tale == tale
+      and resumed.moves == moves
+      and resumed.phase == phase
+      and resumed.remembered == remembered
   }
 
-  // Stopping at the first bad move keeps a very long list from ever being replayed.
-  for kept in 0..moves.size {
-    if tale.after(moves[..kept]) is none { return none }
-  }
-
-  telling = try tale.after(moves)
+  telling = try replay(tale, moves)
   is_in_step = match phase {
     :prologue => moves.is_empty()
     :choosing => telling.elder is not none
@@ -83,12 +89,32 @@ pub fn Performance.resume(take tale: Tale, take moves: List<Move>, phase: Phase)
     :curtain => telling.elder is none
   }
 
-  if is_in_step { Performance { tale, moves, phase } } else { none }
+  if not is_in_step { return none }
+  if remembered is some(lost) {
+    if (try replay(tale, lost)).elder is not none or tale.is_won_by(lost) { return none }
+    if phase == :prologue or (phase == :curtain and tale.is_won_by(moves)) { return none }
+  }
+
+  Performance { tale, moves, phase, remembered }
+}
+
+// Stopping at the first bad move keeps a very long list from ever being replayed.
+fn replay(tale: Tale, moves: [Move]) -> Telling? {
+  for kept in 0..moves.size {
+    if tale.after(moves[..kept]) is none { return none }
+  }
+
+  tale.after(moves)
 }
 
 // No real performance is ever refused.
 pub proof fn can_be_resumed(left: Performance) {
-  claim if Performance.resume(left.tale, left.moves, left.phase) returns resumed {
+  claim if Performance.resume(
+    left.tale,
+    left.moves,
+    left.phase,
+    remembered: left.remembered,
+  ) returns resumed {
     resumed == some(left)
   }
 }
@@ -248,10 +274,18 @@ pub fn Performance.retell(edit self, failures_kept: FailuresKept) {
   claim @moves.last() is none | some(:blunder(_))
 
   @phase = :choosing
+  @remembered = none
   while @moves.count(move => move is :blunder(_)) > failures_kept
       or @moves.last() is some(:walk_on | :pocket(_)) {
     _ = @moves.pop()
   }
+}
+
+// Goes back from an unhappy ending to where Agnes sets out, and remembers Bruno's turn.
+pub fn Performance.retry_agnes(edit self) {
+  if @phase != :curtain or @is_finished() { return }
+  @phase = :choosing
+  @remembered = replace(edit @moves, [])
 }
 
 pub fn Performance.next_beat(edit self) {
@@ -263,12 +297,14 @@ pub fn Performance.next_beat(edit self) {
   }
 
   :watching(beat) = @phase else return
-  @phase = if beat + 1 < @journey().beats.size { :watching(beat + 1) } else { :curtain }
+  if beat + 1 < @journey().beats.size { @phase = :watching(beat + 1) } else { @skip_to_end() }
 }
 
 pub fn Performance.skip_to_end(edit self) {
   claim @moves == old @moves
   claim @phase == if old @phase is :watching(_) { Phase.curtain } else { old @phase }
 
-  if @phase is :watching(_) { @phase = :curtain }
+  if @phase is not :watching(_) { return }
+  if @tale.is_won_by(@moves) { @remembered = none }
+  @phase = :curtain
 }

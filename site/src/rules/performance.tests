@@ -30,7 +30,14 @@ test "a retelling goes back past the pocketing and walking that led to a failure
   expect performance.moves.is_empty() and performance.phase == :choosing
 }
 
-type Press = send_out | play(pick: u8) | take_back | retell(FailuresKept) | next_beat | skip_to_end
+type Press =
+  | send_out
+  | play(pick: u8)
+  | take_back
+  | retell(FailuresKept)
+  | retry_agnes
+  | next_beat
+  | skip_to_end
 
 // The page only offers some of these at a time, and here they come in any order.
 test "whatever is pressed, the moves can be played again from the start" (presses: List<Press>) {
@@ -45,6 +52,7 @@ test "whatever is pressed, the moves can be played again from the start" (presse
       }
       :take_back => performance.take_back()
       :retell(failures_kept) => performance.retell(failures_kept)
+      :retry_agnes => performance.retry_agnes()
       :next_beat => performance.next_beat()
       :skip_to_end => performance.skip_to_end()
     }
@@ -88,4 +96,55 @@ test "a performance can be resumed exactly when some run of presses leads to it"
 test "a performance isn't resumed with a move after the second failure, however many there are" {
   moves = List.filled(each(3, 200_000), Move.blunder(:offend))
   expect Performance.resume(tales[0], moves, :enchanted) is none
+}
+
+pub fn at_the_curtain(tale: Tale, moves: [Move]) -> Performance {
+  var performance = after(tale, moves)
+  performance.skip_to_end()
+  performance
+}
+
+// Agnes is back at the first stop, after those moves ended badly.
+pub fn retrying(tale: Tale, lost: [Move]) -> Performance {
+  var performance = at_the_curtain(tale, lost)
+  performance.retry_agnes()
+  performance
+}
+
+pub const two_insults: List<Move> = [:blunder(:offend), :blunder(:offend)]
+
+test "Agnes is only retried from an unhappy ending" {
+  for before in onward_from(Performance(tales[0])) {
+    var retried = copy before
+    retried.retry_agnes()
+    if before.phase == :curtain and before.journey().ending != :all_home {
+      expect retried.moves.is_empty() and retried.phase == :choosing
+      expect retried.remembered == some(before.moves)
+    } else {
+      expect retried == before
+    }
+  }
+}
+
+test "a turn stays remembered until the curtain falls on a happy ending" {
+  for later in onward_from(retrying(tales[0], two_insults)) {
+    expect later.remembered == if later.is_finished() { none } else { some(two_insults) }
+  }
+}
+
+test "a turn is only resumed if it's from an unhappy ending of that tale" {
+  reached = onward_from(Performance(tales[1]))
+  lost = reached.filter(it => it.phase == :curtain and not it.is_finished()).map(it => it.moves)
+  for moves in Set.of((reached + onward_from(Performance(tales[0]))).map(it => it.moves)) {
+    resumed = Performance.resume(tales[1], [], :choosing, remembered: moves)
+    expect (resumed is not none) == lost.has(moves)
+  }
+
+  endless = List.filled(200_000, Move.blunder(:offend))
+  expect Performance.resume(tales[1], [], :choosing, remembered: endless) is none
+}
+
+test "no turn is resumed before Agnes first sets out, or at a happy ending" {
+  expect Performance.resume(tales[0], [], :prologue, remembered: two_insults) is none
+  expect Performance.resume(tales[0], tales[0].answer, :curtain, remembered: two_insults) is none
 }

@@ -8,6 +8,7 @@ button { font-size: 1rem; }
 .errands { flex-direction: row-reverse; }
 .errands .primary { order: -1; }
 .errands button, .buttons button { flex: 1 1 auto; }
+.in-pairs button { flex-basis: 40%; }
 .buttons:not(.pace), .prompt > .primary { margin-top: auto; }
 .dead-end { order: -1; flex: 1 1 100%; color: var(--faded-ink); font-style: italic; }
 

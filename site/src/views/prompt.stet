@@ -170,8 +170,9 @@ view SadEnding() {
       }
     }
   </div>
-  <div class="buttons">
+  <div class="buttons in-pairs">
     <button class="primary" on.click={show.retell(0)}>"Tell it again"</button>
+    <button on.click={show.retry_agnes()}>"Retry only Agnes"</button>
     <button on.click={show.retell(1)}>"Retry only Bruno"</button>
     <button aria-label="Get a hint" on.click={menu.open(:hints)}>"Hint"</button>
   </div>
