@@ -1,6 +1,6 @@
 // "Retry only Agnes", and sending Bruno out as before.
 import test_tabs { BrowserTab, css, open_tab }
-import ./playing { card, heading, marked_tales, play, press }
+import ./playing { card, heading, held_by, marked_tales, open_fireside, play, press, tally }
 
 with test_tabs
 
@@ -53,4 +53,135 @@ test "both unhappy endings have four buttons, which fit a phone" {
   for box in tab.bounding_boxes(css(".prompt button")) {
     expect box.x >= 0.0 and box.x + box.width <= F64(width)
   }
+}
+
+const as_before = "Send Bruno out as before"
+
+fn watch_pip(tab: BrowserTab) { press(tab, ["Send Pip out", "Skip to the end"]) }
+
+fn expect_nothing_remembered(tab: BrowserTab) { expect buttons(tab) == ["Undo", "Send Bruno out"] }
+
+test "Bruno's remembered turn can win the tale, and is then forgotten" {
+  tab = lose_by_agnes()
+  press(tab, ["Retry only Agnes", "Walk on", "Call the wolf a lapdog"])
+  expect buttons(tab) == ["Undo", "Send Bruno out", as_before]
+  tab.click(as_before)
+  expect heading(tab) == "Bruno is a goat" and buttons(tab) == ["Undo", "Send Pip out"]
+  expect card(tab, 3).has("Lying here: a coin and Bruno the goat.")
+  expect tab.is_focused("Send Pip out") and tab.texts(css(".in-view h3")) == ["3. River"]
+  watch_pip(tab)
+  expect heading(tab) == "Happily ever after" and tally(tab) == ["1/7"]
+  press(tab, ["Tell it again", "Mock the crow’s singing"])
+  expect_nothing_remembered(tab)
+}
+
+test "Story tells the remembered moves, and Undo takes them back one at a time" {
+  tab = open_tab("/")
+  press(tab, ["Tales", "The Water of Life"])
+  play(tab, "Drop the loaf", "Pocket the coin, Walk on, Drop the coin")
+  expect_stopped_at(tab, "orchard")
+  press(tab, ["Retry only Agnes", "Walk on", "Drop the loaf", as_before])
+  expect heading(tab) == "Bruno is a gingerbread doll"
+  tab.click("Story")
+  expect tab.has_text(
+    css(".storybook"),
+    "Bruno pocketed the coin. Bruno walked on to the crossroads. Bruno dropped the coin.",
+  )
+  press(tab, ["Close", "Undo"])
+  expect heading(tab) == "Bruno at the crossroads" and held_by(tab, 2) == ["cheese", "coin"]
+  tab.click("Undo")
+  expect heading(tab) == "Bruno at the orchard" and held_by(tab, 2) == ["cheese", "coin"]
+  tab.click("Undo")
+  expect heading(tab) == "Bruno at the orchard" and held_by(tab, 2) == ["cheese"]
+  press(tab, ["Undo", "Drop the loaf", as_before])
+  expect heading(tab) == "Bruno is a gingerbread doll"
+}
+
+test "a turn stays with its own tale, through a reload, a change of tale and Undo" {
+  tab = open_tab("/")
+  press(tab, ["Tales", "The Stepping Stone"])
+  play(tab, "Walk on, Sneer at the heron’s knees", "Walk on, Walk on, Bounce the bed to splinters")
+  expect_stopped_at(tab, "gate")
+  tab.click("Retry only Agnes")
+  tab.reload()
+  open_fireside(tab, 1)
+  press(tab, ["Send Agnes out", "Call the bear a moth-eaten rug"])
+  expect_nothing_remembered(tab)
+  press(tab, ["Tales", "The Stepping Stone"])
+  expect heading(tab) == "Agnes at the orchard"
+  press(tab, ["Walk on", "Drop the loaf", "Undo", "Drop the key"])
+  tab.reload()
+  tab.click(as_before)
+  tab.reload()
+  expect heading(tab) == "Bruno is a goose"
+  watch_pip(tab)
+  expect heading(tab) == "Happily ever after" and tally(tab) == ["1/7"]
+}
+
+test "a remembered turn wins a fireside tale" {
+  tab = open_tab("/?fireside=412")
+  play(
+    tab,
+    "Walk on, Walk on, Mock the crow’s singing",
+    "Walk on, Walk on, Walk on, Tread on the fox’s tail",
+  )
+  expect_stopped_at(tab, "gate")
+  press(tab, ["Retry only Agnes", "Walk on", "Walk on", "Drop the key", as_before])
+  expect heading(tab) == "Bruno is a frog"
+  watch_pip(tab)
+  expect heading(tab) == "Happily ever after" and tally(tab) == ["0/7"]
+  tab.click("Tales")
+  expect tab.texts(css(".count")) == ["0 of 300", "1 of 300", "0 of 300"]
+}
+
+test "Bruno can still be chosen for, another retry replaces his turn, and his own forgets it" {
+  tab = lose_by_agnes()
+  press(tab, ["Retry only Agnes", "Walk on", "Drop the cheese", "Send Bruno out"])
+  expect heading(tab) == "Bruno at the meadow"
+  tab.click("Mock the crow’s singing")
+  watch_pip(tab)
+  expect_stopped_at(tab, "wood")
+  press(tab, ["Retry only Agnes", "Walk on", "Call the wolf a lapdog", as_before])
+  expect heading(tab) == "Bruno is a goose"
+  watch_pip(tab)
+  expect_stopped_at(tab, "river")
+  press(tab, ["Retry only Bruno", "Undo", "Call the wolf a lapdog"])
+  expect_nothing_remembered(tab)
+}
+
+test "Tell it again forgets the turn at an unhappy ending too" {
+  tab = lose_by_agnes()
+  press(tab, ["Retry only Agnes", "Drop the cheese", as_before])
+  watch_pip(tab)
+  press(tab, ["Tell it again", "Drop the cheese"])
+  expect_nothing_remembered(tab)
+}
+
+test "Agnes can be retried from an ending that was saved before turns were remembered" {
+  tab = prize_at_a_price()
+  press(tab, ["Retry only Agnes", "Walk on", "Tread on the fox’s tail", as_before])
+  expect heading(tab) == "Bruno is a goose"
+  watch_pip(tab)
+  expect_stopped_at(tab, "wood")
+}
+
+test "tabs on one tale each keep their own turn, and the last to act is saved" {
+  first = lose_by_agnes()
+  second = open_tab("/")
+  press(second, ["Retry only Bruno", "Drop the coin"])
+  watch_pip(second)
+  for tab in [first, second] { press(tab, ["Retry only Agnes", "Drop the cheese"]) }
+  third = open_tab("/")
+  for tab in [first, second, third] { tab.click(as_before) }
+  expect [first, second, third].map(heading)
+    == ["Bruno is a goat", "Bruno is a goose", "Bruno is a goose"]
+}
+
+test "if the browser won't save, a turn is remembered for as long as the page is open" {
+  tab = lose_by_agnes()
+  tab.set_storage_full(true)
+  press(tab, ["Retry only Agnes", "Tales", "The Stepping Stone", "Send Agnes out", "Drop the key"])
+  expect_nothing_remembered(tab)
+  press(tab, ["Tales", "The Wolf and the Toll", "Drop the cheese", as_before])
+  expect heading(tab) == "Bruno is a goat"
 }

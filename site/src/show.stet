@@ -43,6 +43,8 @@ pub live journey = @tale.journey(@telling)
 pub live before_last_move =
   @tale.after(@moves[..max(@moves.size - 1, 0)]) else panic("only allowed moves are stored")
 
+pub live can_send_as_before = @performance.can_send_as_before()
+
 pub live beats = @performance.beats()
 
 live tableau = @performance.tableau()
@@ -118,6 +120,11 @@ pub fn open_tale(id: TaleId) {
 pub fn send_out() {
   @performance.send_out()
   @is_paused = false
+  follow_the_action()
+}
+
+pub fn send_as_before() {
+  @performance.send_as_before()
   follow_the_action()
 }
 

@@ -36,14 +36,20 @@ pub type Performance {
   // The beat that's being watched is one of the walk's.
   claim if @phase is :watching(beat) { has_beat(@tale, @moves, beat) }
   // Moves can be taken back from the end, but never changed. One is only added while an elder is
-  // choosing, and if it's allowed, so none is made once Pip has set out.
+  // choosing, and if it's allowed, or else as Bruno is sent out, and then they're the start of his
+  // remembered turn. So none is made once Pip has set out.
   claim every method {
     @tale == old @tale
       and (is_start_of(@moves, old @moves)
         or (old @phase == :choosing
           and @moves.last() is some(move)
           and @moves == old @moves + [move]
-          and (old self).telling().allows(move)))
+          and (old self).telling().allows(move))
+        or (old @phase == :enchanted
+          and failures_in(old @moves) == 1
+          and old @remembered is some(lost)
+          and is_start_of(old @moves, @moves)
+          and is_start_of(@moves[old @moves.size..], brunos_turn(lost))))
   }
 
 spec fn can_be_replayed(tale: Tale, moves: [Move]) -> Bool {
@@ -253,6 +259,28 @@ pub fn Performance.play(edit self, move: Move) {
   if @phase != :choosing or not @telling().allows(move) { return }
   @moves.push(move)
   @phase = if move is :blunder(_) { :enchanted } else { :choosing }
+}
+
+// All that comes after Agnes's failure.
+pub fn brunos_turn(moves: [Move]) -> [Move] {
+  failed_at = moves.find_where(move => move is :blunder(_)) else return []
+  moves[failed_at + 1..]
+}
+
+pub fn Performance.can_send_as_before(self) -> Bool {
+  @remembered is not none and @phase == :enchanted and @telling().elder == some(:bruno)
+}
+
+// Agnes's new turn may have made one of Bruno's moves impossible. He stops there, since the moves
+// after it were chosen for a Bruno who had made it.
+pub fn Performance.send_as_before(edit self) {
+  if not @can_send_as_before() { return }
+  turn: List<Move> = brunos_turn(@remembered else panic("a turn is remembered"))
+  @send_out()
+  for move in turn {
+    if not @telling().allows(move) { return }
+    @play(move)
+  }
 }
 
 pub fn Performance.take_back(edit self) {

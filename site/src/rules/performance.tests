@@ -32,6 +32,7 @@ test "a retelling goes back past the pocketing and walking that led to a failure
 
 type Press =
   | send_out
+  | send_as_before
   | play(pick: u8)
   | take_back
   | retell(FailuresKept)
@@ -46,6 +47,7 @@ test "whatever is pressed, the moves can be played again from the start" (presse
   for press in presses {
     match press {
       :send_out => performance.send_out()
+      :send_as_before => performance.send_as_before()
       :play(pick) => {
         choices = performance.telling().moves() + tale.answer
         performance.play(choices[Int(pick) % choices.size])

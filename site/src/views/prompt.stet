@@ -97,7 +97,12 @@ view Enchanted() {
   if show.telling.form_of(elder) is some(form) { <Portrait><ItemArt item={form}/></Portrait> }
   if show.telling.elder is some(next) {
     <p>"One down. {next.title} will find the road just as {elder.title} left it."</p>
-    <button class="primary" autofocus on.click={show.send_out()}>"Send {next.title} out"</button>
+    <div class="buttons">
+      <button class="primary" autofocus on.click={show.send_out()}>"Send {next.title} out"</button>
+      if show.can_send_as_before {
+        <button on.click={show.send_as_before()}>"Send Bruno out as before"</button>
+      }
+    </div>
   } else {
     <p>"You’ve both done your worst. Now Pip sets out alone, and all you can do is watch."</p>
     <button class="primary" autofocus on.click={show.send_out()}>"Send Pip out"</button>
