@@ -185,3 +185,42 @@ test "if the browser won't save, a turn is remembered for as long as the page is
   press(tab, ["Tales", "The Wolf and the Toll", "Drop the cheese", as_before])
   expect heading(tab) == "Bruno is a goat"
 }
+
+fn thwarted(tab: BrowserTab) -> List<Text> { tab.texts(css(".thwarted")) }
+
+test "Bruno stops where Agnes no longer opens his way, and doesn't fail there instead" {
+  tab = open_tab("/")
+  press(tab, ["Tales", "The Stepping Stone"])
+  play(tab, "Walk on, Drop the loaf", "Walk on, Walk on, Drop the cheese")
+  press(tab, ["Retry only Agnes", "Drop the key", as_before])
+  if each(true, false) { tab.reload() }
+  expect heading(tab) == "Bruno at the river" and held_by(tab, 2) == ["cheese"]
+  expect thwarted(tab) == ["Bruno can’t walk on as he did before, so choose for him from here."]
+  tab.click("Undo")
+  expect heading(tab) == "Bruno at the orchard" and thwarted(tab) == []
+
+  // All of his turn is still remembered, for an Agnes who does open the way.
+  press(tab, ["Undo", "Walk on", "Drop the key", as_before])
+  expect heading(tab) == "Bruno is a goose"
+}
+
+test "Bruno doesn't skip a thing that Agnes took, and can be chosen for from there" {
+  tab = open_tab("/")
+  press(tab, ["Tales", "The Water of Life"])
+  play(tab, "Drop the loaf", "Pocket the coin, Walk on, Drop the cheese")
+  press(tab, ["Retry only Agnes", "Pocket the coin", "Drop the loaf", as_before])
+  expect heading(tab) == "Bruno at the orchard" and held_by(tab, 2) == ["cheese"]
+  expect thwarted(tab)
+    == ["Bruno can’t pocket the coin as he did before, so choose for him from here."]
+  tab.click("Pocket the loaf")
+  expect held_by(tab, 2) == ["cheese", "loaf"] and thwarted(tab) == []
+}
+
+test "Bruno doesn't fail in another way when Agnes has taken his" {
+  tab = open_tab("/")
+  play(tab, "Drop the cheese", "Walk on, Walk on, Fling the coin at the troll")
+  press(tab, ["Retry only Agnes", "Walk on", "Walk on", "Sniff loudly at the troll", as_before])
+  expect heading(tab) == "Bruno at the river" and held_by(tab, 2) == ["coin"]
+  expect thwarted(tab)
+    == ["Bruno can’t fling the coin at the troll as he did before, so choose for him from here."]
+}

@@ -44,6 +44,7 @@ pub live before_last_move =
   @tale.after(@moves[..max(@moves.size - 1, 0)]) else panic("only allowed moves are stored")
 
 pub live can_send_as_before = @performance.can_send_as_before()
+pub live thwarted_move = @performance.thwarted_move()
 
 pub live beats = @performance.beats()
 

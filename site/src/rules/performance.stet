@@ -283,6 +283,16 @@ pub fn Performance.send_as_before(edit self) {
   }
 }
 
+// The next of Bruno's remembered moves, if he has kept to them so far and can't make it.
+pub fn Performance.thwarted_move(self) -> Move? {
+  turn = brunos_turn(try @remembered)
+  telling = @telling()
+  if @phase != :choosing or telling.elder != some(:bruno) { return none }
+  made = brunos_turn(@moves)
+  next = try turn.get(made.size)
+  if made == turn[..made.size] and not telling.allows(next) { next } else { none }
+}
+
 pub fn Performance.take_back(edit self) {
   claim if old @moves.is_empty() {
     self == old self

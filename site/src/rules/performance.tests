@@ -1,4 +1,4 @@
-import ./tales { tales }
+import ./tales { playings, tales }
 import ./things { plain }
 
 // Plays the moves, sending out whoever is next.
@@ -149,4 +149,39 @@ test "a turn is only resumed if it's from an unhappy ending of that tale" {
 test "no turn is resumed before Agnes first sets out, or at a happy ending" {
   expect Performance.resume(tales[0], [], :prologue, remembered: two_insults) is none
   expect Performance.resume(tales[0], tales[0].answer, :curtain, remembered: two_insults) is none
+}
+
+// Each move that Bruno made, with the stop where he made it.
+fn brunos_deeds(tale: Tale, moves: [Move]) -> List<(Int, Move)> {
+  var telling = tale.begin(), deeds = List<(Int, Move)>()
+  for move in moves {
+    if telling.elder == some(:bruno) { deeds.push((telling.at, move)) }
+    telling.play(move)
+  }
+
+  deeds
+}
+
+test "whatever Agnes does instead, Bruno only does what he did before, and where he did it" {
+  set_time_limit(120s)
+  tale = tales[each(0..7)]
+  losses = playings(tale.begin(), 2).filter(moves => not tale.is_won_by(moves))
+
+  // One loss is taken for each turn that Bruno can have.
+  for chosen, lost in Map.of(losses, moves => (brunos_deeds(tale, moves), moves)) {
+    retried = retrying(tale, lost)
+    for agnes in playings(tale.begin(), 1) {
+      var performance = copy retried
+      for move in agnes { performance.play(move) }
+      performance.send_as_before()
+      made = brunos_deeds(tale, performance.moves)
+      expect performance.moves[..agnes.size] == agnes and made == chosen[..made.size]
+      if chosen.get(made.size) is some((_, next)) {
+        expect performance.phase == :choosing and not performance.telling().moves().has(next)
+        expect performance.thwarted_move() == some(next)
+      } else {
+        expect performance.phase == :enchanted and performance.thwarted_move() is none
+      }
+    }
+  }
 }

@@ -11,6 +11,7 @@ button { font-size: 1rem; }
 .in-pairs button { flex-basis: 40%; }
 .buttons:not(.pace), .prompt > .primary { margin-top: auto; }
 .dead-end { order: -1; flex: 1 1 100%; color: var(--faded-ink); font-style: italic; }
+.thwarted { color: var(--red); font-weight: 700; }
 
 .failures { display: grid; grid-template-columns: repeat(auto-fill, minmax(min(18rem, 100%), 1fr)); gap: 0.3rem; }
 .failure {

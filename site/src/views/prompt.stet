@@ -50,6 +50,7 @@ view Choices() {
     <h2>"{elder.title} at {story.place_name(scene)}"</h2>
     <TakeBack/>
   </header>
+  if show.thwarted_move is some(move) { <p class="thwarted">{story.tell_thwarted(move, scene)}</p> }
   <div class="errands">
     for move in moves.filter(move => move is :pocket(_)) key story.command(move, scene) {
       <button on.click={show.play(move)}>{story.command(move, scene)}</button>

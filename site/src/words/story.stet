@@ -46,6 +46,11 @@ pub fn command(move: Move, scene: Scene) -> Text {
   "{verb} {rest}"
 }
 
+pub fn tell_thwarted(move: Move, scene: Scene) -> Text {
+  (verb, _, rest) = phrase(move, scene)
+  "Bruno can’t {verb.lower_ascii()} {rest} as he did before, so choose for him from here."
+}
+
 pub fn place_name(scene: Scene) -> Text { "the {scene.place.title.lower_ascii()}" }
 
 // Tells of a move that's about to be played.
