@@ -102,3 +102,38 @@ test "a link to a saved happy ending wins nothing" {
   expect title(friend) == fireside_title(1) and friend.is_visible("Send Agnes out")
   expect friend.stored(:local, "won/1") is none and tab.stored(:local, "won/1") is not none
 }
+
+fn opening_card(tab: BrowserTab) -> List<Text> { tab.texts(css(".prompt :is(h2, p)")) }
+
+fn explanation(prize: Str) -> Text {
+  "Walk Agnes and then Bruno down the road, and choose where and how each comes to grief. "
+    + "Leave just the right mess, and Pip will blunder through it to {prize} and rescue you both."
+}
+
+fn reminder(prize: Str) -> Text {
+  "Pip is after {prize} this time. Read the habits and the road, and plan your two failures."
+}
+
+test "a fireside tale explains the game until the browser has won a tale of either kind" {
+  tab = agnes_at_the_wood()
+  linked = open_tab("/?fireside=412")
+  expect opening_card(linked) == ["The Key at the Cottage", explanation("the Bottled Moon")]
+  if each(true, false) {
+    win_fireside(tab, 1)
+  } else {
+    press(tab, ["Call the wolf a lapdog", "Send Bruno out", "Walk on", "Walk on", "Drop the coin"])
+    press(tab, ["Send Pip out", "Skip to the end"])
+  }
+
+  for visitor in [linked, open_tab("/?fireside=412")] {
+    expect opening_card(visitor) == ["The Key at the Cottage", reminder("the Bottled Moon")]
+  }
+}
+
+test "of the seven, only the first explains the game" {
+  tab = open_tab("/")
+  expect opening_card(tab)
+    == ["The first two always fail", "That’s your job. {explanation("the Golden Bird")}"]
+  press(tab, ["Tales", "The Stepping Stone"])
+  expect opening_card(tab) == ["The Stepping Stone", reminder("the Singing Harp")]
+}

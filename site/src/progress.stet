@@ -48,6 +48,8 @@ var unsaved_wins = List<Number>()
 
 pub live fireside_wins = Set.of(@saved_wins + @unsaved_wins)
 
+pub live has_won_any = @tales_won > 0 or @fireside_wins.size > 0
+
 pub fn award(won_in: Performance) {
   proved require won_in.is_finished()
 

@@ -25,17 +25,22 @@ pub view Prompt() {
 }
 
 view Prologue() {
-  if show.tale_index != some(0) {
-    <h2>{show.tale.title}</h2>
-    <p>
-      "Pip is after {show.tale.prize.noun} this time. Read the habits and the road, and plan your two failures."
-    </p>
-  } else {
+  prize = show.tale.prize.noun
+  explanation = "Walk Agnes and then Bruno down the road, and choose where and how each comes to grief. "
+    + "Leave just the right mess, and Pip will blunder through it to {prize} and rescue you both."
+
+  if show.tale_index == some(0) {
     <h2>"The first two always fail"</h2>
-    <p>
-      "That’s your job. Walk Agnes and then Bruno down the road, and choose where and how each comes to grief. "
-      "Leave just the right mess, and Pip will blunder through it to {show.tale.prize.noun} and rescue you both."
-    </p>
+    <p>"That’s your job. {explanation}"</p>
+  } else {
+    <h2>{show.tale.title}</h2>
+
+    // Someone who follows a link to a fireside tale may never have seen the first tale.
+    if show.tale.number is not none and not progress.has_won_any {
+      <p>{explanation}</p>
+    } else {
+      <p>"Pip is after {prize} this time. Read the habits and the road, and plan your two failures."</p>
+    }
   }
   <PrizePortrait/>
   <button class="primary" on.click={show.send_out()}>"Send Agnes out"</button>
