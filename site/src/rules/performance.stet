@@ -35,6 +35,22 @@ pub type Performance {
   }
   // The beat that's being watched is one of the walk's.
   claim if @phase is :watching(beat) { has_beat(@tale, @moves, beat) }
+  // What's remembered could have been played in this very tale, and ended badly there.
+  claim if @remembered is some(lost) {
+    failures_in(lost) == 2
+      and lost.last() is some(:blunder(_))
+      and (every kept in 0..=lost.size { can_be_replayed(@tale, lost[..kept]) })
+      and is_lost(@tale, lost)
+  }
+  // Nothing is remembered as a tale opens afresh, or once it has ended happily.
+  claim @remembered is none
+    or (@phase != :prologue and (@phase != :curtain or is_lost(@tale, @moves)))
+  // Only the moves of an ending that was on stage are ever remembered.
+  claim every method {
+    @remembered is none
+      or @remembered == old @remembered
+      or (old @phase == :curtain and @remembered == some(old @moves))
+  }
   // Moves can be taken back from the end, but never changed. One is only added while an elder is
   // choosing, and if it's allowed, or else as Bruno is sent out, and then they're the start of his
   // remembered turn. So none is made once Pip has set out.
@@ -62,12 +78,16 @@ spec fn has_beat(tale: Tale, moves: [Move], beat: Int) -> Bool {
   }
 }
 
+spec fn is_lost(tale: Tale, moves: [Move]) -> Bool {
+  if tale.is_won_by(moves) returns is_won { not is_won }
+}
+
 pub spec fn is_start_of(start: [Move], moves: [Move]) -> Bool {
   start.size <= moves.size and start == moves[..start.size]
 }
 
 pub fn Performance.new(take tale: Tale) -> Performance {
-  claim result.tale == tale and result.phase == :prologue
+  claim result.tale == tale and result.phase == :prologue and result.remembered is none
 
   Performance { tale, moves: [], phase: :prologue }
 }
@@ -106,6 +126,12 @@ pub fn Performance.resume(
 
 // Stopping at the first bad move keeps a very long list from ever being replayed.
 fn replay(tale: Tale, moves: [Move]) -> Telling? {
+  claim (result is not none) == (every kept in 0..=moves.size { can_be_replayed(tale, moves[..kept]) })
+  claim if result is some(telling) {
+    tale.after(moves) == some(telling)
+      and (moves.is_empty() or failures_in(moves[..moves.size - 1]) < 2)
+  }
+
   for kept in 0..moves.size {
     if tale.after(moves[..kept]) is none { return none }
   }
@@ -225,7 +251,7 @@ pub fn Performance.is_half_told(self) -> Bool { not @moves.is_empty() and not @i
 
 // Sends out whoever is next.
 pub fn Performance.send_out(edit self) {
-  claim @moves == old @moves
+  claim @moves == old @moves and @remembered == old @remembered
   claim @phase == match old @phase {
     :prologue | :enchanted => if failures_in(@moves) == 2 { Phase.watching(0) } else { :choosing }
     else => old @phase
@@ -244,6 +270,7 @@ spec fn with_move(before: Telling, move: Move) -> Telling? {
 }
 
 pub fn Performance.play(edit self, move: Move) {
+  claim @remembered == old @remembered
   claim if old @phase == :choosing and (old self).telling().allows(move) {
     @moves == old @moves + [move]
       and @phase == if move is :blunder(_) { Phase.enchanted } else { :choosing }
@@ -263,21 +290,49 @@ pub fn Performance.play(edit self, move: Move) {
 
 // All that comes after Agnes's failure.
 pub fn brunos_turn(moves: [Move]) -> [Move] {
+  claim if failures_in(moves) > 0 {
+    agnes = moves[..moves.size - result.size]
+    moves == agnes + result and failures_in(agnes) == 1 and agnes.last() is some(:blunder(_))
+  }
+
   failed_at = moves.find_where(move => move is :blunder(_)) else return []
   moves[failed_at + 1..]
 }
 
 pub fn Performance.can_send_as_before(self) -> Bool {
+  claim result == (@remembered is not none and @phase == :enchanted and failures_in(@moves) == 1)
+
   @remembered is not none and @phase == :enchanted and @telling().elder == some(:bruno)
 }
 
 // Agnes's new turn may have made one of Bruno's moves impossible. He stops there, since the moves
 // after it were chosen for a Bruno who had made it.
 pub fn Performance.send_as_before(edit self) {
+  claim @remembered == old @remembered
+  claim (old self).can_send_as_before() or self == old self
+
+  // He makes his whole turn, or else all of it up to a move that isn't allowed, and then waits.
+  claim if (old self).can_send_as_before() and @remembered is some(lost) {
+    made = @moves.size - old @moves.size
+    @moves == old @moves + brunos_turn(lost)[..made]
+      and if brunos_turn(lost).get(made) is some(next) {
+        @phase == :choosing and not @telling().allows(next)
+      } else {
+        @phase == :enchanted and failures_in(@moves) == 2
+      }
+  }
+
   if not @can_send_as_before() { return }
   turn: List<Move> = brunos_turn(@remembered else panic("a turn is remembered"))
+  prove failures_in(turn) == 1 and turn.last() is some(:blunder(_))
+
   @send_out()
-  for move in turn {
+  for i, move in turn {
+    invariant @tale == old @tale and @remembered == old @remembered
+    invariant @moves == old @moves + turn[..i]
+    invariant @phase == if i < turn.size { Phase.choosing } else { :enchanted }
+
+    prove (move is :blunder(_)) == (i == turn.size - 1)
     if not @telling().allows(move) { return }
     @play(move)
   }
@@ -294,6 +349,7 @@ pub fn Performance.thwarted_move(self) -> Move? {
 }
 
 pub fn Performance.take_back(edit self) {
+  claim @remembered == old @remembered
   claim if old @moves.is_empty() {
     self == old self
   } else {
@@ -310,6 +366,7 @@ pub fn Performance.retell(edit self, failures_kept: FailuresKept) {
   claim @phase == :choosing and is_start_of(@moves, old @moves)
   claim failures_in(@moves) == min(failures_kept, failures_in(old @moves))
   claim @moves.last() is none | some(:blunder(_))
+  claim @remembered is none
 
   @phase = :choosing
   @remembered = none
@@ -321,6 +378,12 @@ pub fn Performance.retell(edit self, failures_kept: FailuresKept) {
 
 // Goes back from an unhappy ending to where Agnes sets out, and remembers Bruno's turn.
 pub fn Performance.retry_agnes(edit self) {
+  claim if old @phase == :curtain and not @tale.is_won_by(old @moves) {
+    @moves.is_empty() and @phase == :choosing and @remembered == some(old @moves)
+  } else {
+    self == old self
+  }
+
   if @phase != :curtain or @is_finished() { return }
   @phase = :choosing
   @remembered = replace(edit @moves, [])
@@ -328,6 +391,7 @@ pub fn Performance.retry_agnes(edit self) {
 
 pub fn Performance.next_beat(edit self) {
   claim @moves == old @moves
+  claim @remembered == if @is_finished() { none } else { old @remembered }
   claim @phase == match old @phase {
     :watching(beat) if beat == @tale.journey(@telling()).beats.size - 1 => Phase.curtain
     :watching(beat) => :watching(beat + 1)
@@ -340,6 +404,7 @@ pub fn Performance.next_beat(edit self) {
 
 pub fn Performance.skip_to_end(edit self) {
   claim @moves == old @moves
+  claim @remembered == if @is_finished() { none } else { old @remembered }
   claim @phase == if old @phase is :watching(_) { Phase.curtain } else { old @phase }
 
   if @phase is not :watching(_) { return }

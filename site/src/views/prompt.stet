@@ -26,8 +26,9 @@ pub view Prompt() {
 
 view Prologue() {
   prize = show.tale.prize.noun
-  explanation = "Walk Agnes and then Bruno down the road, and choose where and how each comes to grief. "
-    + "Leave just the right mess, and Pip will blunder through it to {prize} and rescue you both."
+  explanation =
+    "Walk Agnes and then Bruno down the road, and choose where and how each comes to grief. "
+      + "Leave just the right mess, and Pip will blunder through it to {prize} and rescue you both."
 
   if show.tale_index == some(0) {
     <h2>"The first two always fail"</h2>
@@ -39,7 +40,9 @@ view Prologue() {
     if show.tale.number is not none and not progress.has_won_any {
       <p>{explanation}</p>
     } else {
-      <p>"Pip is after {prize} this time. Read the habits and the road, and plan your two failures."</p>
+      <p>
+        "Pip is after {prize} this time. Read the habits and the road, and plan your two failures."
+      </p>
     }
   }
   <PrizePortrait/>
