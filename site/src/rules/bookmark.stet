@@ -48,5 +48,6 @@ pub proof fn comes_back(left: Performance) {
 
   claim reopen(left.tale, none) == Performance(left.tale)
 
+  // The text holds all that a performance is resumed from.
   can_be_resumed(left)
 }

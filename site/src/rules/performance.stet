@@ -126,7 +126,8 @@ pub fn Performance.resume(
 
 // Stopping at the first bad move keeps a very long list from ever being replayed.
 fn replay(tale: Tale, moves: [Move]) -> Telling? {
-  claim (result is not none) == (every kept in 0..=moves.size { can_be_replayed(tale, moves[..kept]) })
+  claim (result is not none)
+    == (every kept in 0..=moves.size { can_be_replayed(tale, moves[..kept]) })
   claim if result is some(telling) {
     tale.after(moves) == some(telling)
       and (moves.is_empty() or failures_in(moves[..moves.size - 1]) < 2)
@@ -324,15 +325,15 @@ pub fn Performance.send_as_before(edit self) {
 
   if not @can_send_as_before() { return }
   turn: List<Move> = brunos_turn(@remembered else panic("a turn is remembered"))
+
+  // His failure comes last, so he is still choosing at each of the moves.
   prove failures_in(turn) == 1 and turn.last() is some(:blunder(_))
 
   @send_out()
   for i, move in turn {
-    invariant @tale == old @tale and @remembered == old @remembered
     invariant @moves == old @moves + turn[..i]
     invariant @phase == if i < turn.size { Phase.choosing } else { :enchanted }
 
-    prove (move is :blunder(_)) == (i == turn.size - 1)
     if not @telling().allows(move) { return }
     @play(move)
   }

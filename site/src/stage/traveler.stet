@@ -17,8 +17,7 @@ pub view Traveler() {
     </Puppet>
     if beat.event is :acts(act) { <Exchange act={act} key={show.beats.size}/> }
   } else if show.phase == :enchanted and show.before_last_move.elder is some(elder) {
-    // When Bruno is sent out as before, his spell comes straight after Agnes's, and has to play
-    // too.
+    // The keys let Bruno's spell play even straight after Agnes's, when he's sent out as before.
     <Puppet name={elder.title} pose="vanishes" key={elder}><ElderArt elder={elder}/></Puppet>
     <Sparks key={elder}/>
   } else if show.telling.elder is some(elder) {
