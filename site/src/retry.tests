@@ -224,3 +224,23 @@ test "Bruno doesn't fail in another way when Agnes has taken his" {
   expect thwarted(tab)
     == ["Bruno can’t fling the coin at the troll as he did before, so choose for him from here."]
 }
+
+test "a double click on sending Bruno as before doesn't choose a move for him" {
+  tab = open_tab("/")
+  tab.resize(390, 1200)
+  play(tab, "Drop the cheese", "Knock over the crock")
+  press(tab, ["Retry only Agnes", "Knock over the crock"])
+  tab.double_click(as_before)
+  expect heading(tab) == "Bruno at the meadow" and tab.is_visible("Walk on")
+  expect thwarted(tab)
+    == ["Bruno can’t knock over the crock as he did before, so choose for him from here."]
+}
+
+test "a telling whose remembered turn nearly fills the browser's storage is dropped whole" {
+  tab = open_tab("/")
+  turn = `"walk_on",`.repeat(400_000) + `{"blunder":"offend"}`
+  tab.store(:local, "telling/bird", `{"moves":[],"phase":"choosing","remembered":[` + turn + "]}")
+  tab.reload()
+  press(tab, ["Send Agnes out", "Drop the cheese"])
+  expect_nothing_remembered(tab)
+}
