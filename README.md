@@ -38,7 +38,7 @@ A good Long tale takes hundreds of drafts to find, so the search was run once. s
 
 ## What's kept
 
-- Each tale, fireside or not, keeps its own telling through a change of tale and a reload, with nothing to press: the moves, whose turn it is, and how far Pip has walked. What was taken back stays taken back, and Undo still goes back to the start.
+- Each tale, fireside or not, keeps its own telling through a change of tale and a reload, with nothing to press: the moves, whose turn it is, how far Pip has walked, and any turn of Bruno's that's remembered. What was taken back stays taken back, and Undo still goes back to the start.
 - A tale opens where it was left, with the tree turned to the action. Pip's walk comes back paused, and an unhappy ending comes back with its buttons.
 - A telling that reached its happy ending is finished, and picking that tale starts it afresh. Otherwise, picking the tale that's on only closes the list.
 - A reload opens the tale that was last on. If that one was finished, or there's none, it opens the first of the seven that isn't won. But a finished fireside tale starts afresh itself, in a new tab too.
@@ -81,8 +81,17 @@ A good Long tale takes hundreds of drafts to find, so the search was run once. s
 
 **The elders always fail, and then Pip walks alone.**
 - Proved: the moves listed for an elder are exactly those that the rules allow, and a failure is always among them. A turn ends in no other way, and no elder gets past the last stop. Agnes fails once and then Bruno does, and Pip only sets out after that.
-- Proved: a move is only stored while an elder is choosing, and if it's allowed, so none is made once Pip has set out. Stored moves are never changed, but only taken back from the end, and those that are left are all still allowed.
+- Proved: a move is only stored if it's allowed, and while an elder is choosing or as Bruno is sent out as before, so none is made once Pip has set out. Stored moves are never changed, but only taken back from the end, and those that are left are all still allowed.
 - Tested: that the buttons offer the listed moves, all through each tale's answer.
+
+**Bruno never makes a move that you didn't choose for him.**
+- Proved: but for single moves made while choosing, the only ones ever added are the start of his remembered turn, in order, straight after Agnes's failure. Sent out as before, he makes all of that turn, or stops at the first move that isn't allowed and waits for you.
+- Proved: "Retry only Agnes" remembers the moves of the unhappy ending that's on, and no other press remembers any. They're forgotten by a retelling or a happy ending, and kept by every other step.
+- Tested, for every turn of his that can lose one of the seven and every turn of Agnes's: that he makes each move at the stop where it was chosen, and that the right move is named when he stops. The buttons and the card's words are only tested.
+
+**A remembered turn is never offered in another tale.**
+- Proved: what's remembered is always a telling that's allowed in its own tale, and ends badly there, whatever text it was read from. A tale that starts afresh remembers nothing. The turn is saved in that tale's telling, so what's proved of those, below, holds of it.
+- Tested: that it isn't offered after a change of tale, and that it's kept with several tabs and with storage that's full.
 
 **A win is a real one, and a good walk wins.**
 - Proved: Pip passes a stop exactly when no habit was fatal there, no folk bar the way, and the land needs nothing, has a whole bridge or has what it needs to hand. Pip reaches the prize exactly when every stop is passed. Otherwise the ending names the stop where Pip was stopped.
@@ -99,7 +108,7 @@ A good Long tale takes hundreds of drafts to find, so the search was run once. s
 - Tested, for each kind of ending and in five sizes of window: none of the ending's buttons is where one of those three was.
 
 **A tale that you come back to is just as you left it.**
-- Proved: the text that's made of any telling reads back as the same moves at the same point. Reopening it changes nothing, unless it reached the happy ending, and then the tale starts afresh.
+- Proved: the text that's made of any telling reads back as the same moves at the same point, with the same remembered turn. Reopening it changes nothing, unless it reached the happy ending, and then the tale starts afresh.
 - Tested: that every step is saved, that the right text is looked up, which tale a reload opens, and the "half told" marks, with several tabs and with storage that's full. The answer of each of the seven, and of one fireside tale, is played with a reload and a change of tale after every step, and compared with a browser that never left.
 
 **Nothing done in one tale changes another's telling.**
@@ -133,7 +142,7 @@ It's all in site/src, apart from slow/, which has the command that writes the bo
 
 | | |
 |-|-|
-| rules/ | The game and its claims, with no vars or views. The tales are in tales.stet, performance.stet has how far one has been played, and bookmark.stet has the text that's saved of that. |
+| rules/ | The game and its claims, with no vars or views. The tales are in tales.stet, performance.stet has how far one has been played and Bruno's remembered turn, and bookmark.stet has the text that's saved of that. |
 | fireside/ | Makes up the fireside tales: drafts, their words and hints, the search for good ones, and the book of those that it found. Their numbering is in rules/numbers.stet. |
 | repertoire.stet, address.stet | Finds any tale by its id, and keeps the address in step with the stage. |
 | words/ | Turns scenes, moves and Pip's walk into sentences. |
