@@ -50,15 +50,17 @@ A good Long tale takes hundreds of drafts to find, so the search was run once. s
 
 ## The rules that it keeps
 
+A *telling* is one try at a tale: the elders' moves, and how far Pip has walked.
+
 **Pip acts only on the displayed habits, and on what's present.**
 - Proved: at each stop Pip tries the tale's three habits in order. Each one that the scene or the basket prompts when its turn comes is acted on once, and does just what its words say. A fatal one ends the walk, and otherwise Pip tries the way on. Nothing else happens there.
 - Proved: Pip starts at the first stop with the tale's basket, takes the stops in order, and comes to each with the basket that left the last.
 - Tested: that each tale displays its own habits in those words, that no stop can change in a way that matters without its card changing, and that the road ahead makes no difference.
 
 **What the elders move, use up or anger stays that way.**
-- Proved: no move or habit calms the angry, mends the broken, shifts what's too heavy or takes anything off a stop's list of what was used up. A stop keeps its place, its fixture, its spell and who lives there. Nothing is ever lost, and nothing is made but a failed elder's enchanted form.
+- Proved: no move or habit calms the angry, mends the broken, shifts what's too heavy or takes anything off a stop's list of what was used up. A stop keeps its place, its fixture, its spell and who lives there. A thing only leaves play by being used up, or by vanishing with the elder who holds it as they fail. Nothing is made but a failed elder's enchanted form.
 - Proved: an elder's move changes no other stop. Pocketing takes just the one thing. A failure keeps all that lay there, and adds whatever fell and then the elder.
-- Proved: Pip finds each stop just as the elders left it. But for a rescue, the road that's handed to the cards and the stage has each stop as Pip last left it, or as the elders did if Pip hasn't come to it, and the basket as Pip last had it.
+- Proved: Pip finds each stop just as the elders left it. During the walk, a stop stays as they left it until Pip comes to it, and then as Pip leaves it. The basket stays as Pip last had it. After that, only a rescue changes either.
 - Proved: replaying the stored moves gives the same road as making them one by one.
 - Tested: that the cards and the basket on the page keep step, all through each tale's answer.
 
@@ -73,7 +75,7 @@ A good Long tale takes hundreds of drafts to find, so the search was run once. s
 
 **A number always means the same tale.**
 - Tested: all that a player is told of the 900 is compared with a digest, and Chromium gives them the same titles. A tale is made from its number alone, and one that's linked to is compared with one that's typed in another browser.
-- Proved: every number from 1 to 900 is read back as itself. That others are refused is tested, as is the address.
+- Proved: each number from 1 to 900, written in plain digits, is read as that number. Refusing anything else, and the address, are only tested.
 
 **Tales and "Next tale" offer the right number.**
 - Proved: given the numbers that are won, each length counts just its own, and offers its lowest unwon, or its first if all are won. The next tale is the first unwon after this one in the same length, wrapping round, and there's none only if all the others are won.
@@ -81,24 +83,23 @@ A good Long tale takes hundreds of drafts to find, so the search was run once. s
 
 **The elders always fail, and then Pip walks alone.**
 - Proved: the moves listed for an elder are exactly those that the rules allow, and a failure is always among them. A turn ends in no other way, and no elder gets past the last stop. Agnes fails once and then Bruno does, and Pip only sets out after that.
-- Proved: a move is only stored if it's allowed, and while an elder is choosing or as Bruno is sent out as before, so none is made once Pip has set out. Stored moves are never changed, but only taken back from the end, and those that are left are all still allowed.
+- Proved: only allowed moves are made, and none once Pip has set out. Moves are never changed, but only taken back from the end, and those that are left are all still allowed.
 - Tested: that the buttons offer the listed moves, all through each tale's answer.
 
 **Bruno never makes a move that you didn't choose for him.**
-- Proved: but for single moves made while choosing, the only ones ever added are the start of his remembered turn, in order, straight after Agnes's failure. Sent out as before, he makes all of that turn, or stops at the first move that isn't allowed and waits for you.
+- Proved: each of his moves is either one that you pick while he's on the road, or comes from his remembered turn. Sent out as before, he makes that turn's moves in order. If one isn't allowed, he stops before it and waits for you.
 - Proved: "Retry only Agnes" remembers the moves of the unhappy ending that's on, and no other press remembers any. They're forgotten by a retelling or a happy ending, and kept by every other step.
 - Tested, for every turn of his that can lose one of the seven and every turn of Agnes's: that he makes each move at the stop where it was chosen, and that the right move is named when he stops. The buttons and the card's words are only tested.
 
 **A remembered turn is never offered in another tale.**
-- Proved: what's remembered is always a telling that's allowed in its own tale, and ends badly there, whatever text it was read from. A tale that starts afresh remembers nothing. The turn is saved in that tale's telling, so what's proved of those, below, holds of it.
-- Tested: that it isn't offered after a change of tale, and that it's kept with several tabs and with storage that's full.
+- Proved: a remembered turn always comes with a telling that could be played, and lost, in the tale that offers it, even if the save was damaged. A tale that starts afresh remembers nothing.
+- Tested: that it isn't offered after a change of tale. The proof doesn't settle that, since the same moves can lose many tales. Also tested: that it's kept with several tabs, and with storage that's full.
 
 **A win is a real one, and a good walk wins.**
 - Proved: Pip passes a stop exactly when no habit was fatal there, no folk bar the way, and the land needs nothing, has a whole bridge or has what it needs to hand. Pip reaches the prize exactly when every stop is passed. Otherwise the ending names the stop where Pip was stopped.
 - Proved: an elder is rescued exactly when Pip reaches the prize, unless they were spent by the other, or eaten or given away by Pip. The ending is the happy one exactly when both are rescued.
-- Proved: a tale's prize counts as won exactly when the curtain falls on its happy ending. No handler can award it without a performance that has won it, and nothing else saves to the list of prizes. Adding a prize to that list keeps the others, and adds no more.
-- Proved: a fireside tale never adds to that list, whatever its prize. A fireside win is only saved for a performance of that number that has reached its happy ending, and saving it writes that one win and nothing else.
-- Tested: that a prize or a fireside tale which is won does get awarded, whether the walk is watched or skipped, and that it's saved and counted once.
+- Proved: no win is saved, and the list of prizes isn't changed, except for a telling that has reached its happy ending. Saving a fireside win writes that number's win and nothing else.
+- Tested: that a happy ending does get its win, whether the walk is watched or skipped, and that it's saved and counted once. Also that one of the seven adds its own prize to the list and keeps the others, and that a fireside tale adds none.
 
 **No elder is shown as both rescued and enchanted, and a rescue takes nothing else.**
 - Proved: nobody is rescued until Pip's last step is over. A rescue takes the rescued out of the basket and off the ground at every stop, and changes nothing else about either. With nobody rescued, it changes nothing at all.
@@ -108,22 +109,23 @@ A good Long tale takes hundreds of drafts to find, so the search was run once. s
 - Tested, for each kind of ending and in five sizes of window: none of the ending's buttons is where one of those three was.
 
 **A tale that you come back to is just as you left it.**
-- Proved: the text that's made of any telling reads back as the same moves at the same point, with the same remembered turn. Reopening it changes nothing, unless it reached the happy ending, and then the tale starts afresh.
+- Proved: what's saved of a telling reads back as the same moves at the same point, with the same remembered turn. Reopening it changes nothing, unless it reached the happy ending, and then the tale starts afresh.
 - Tested: that every step is saved, that the right text is looked up, which tale a reload opens, and the "half told" marks, with several tabs and with storage that's full. The answer of each of the seven, and of one fireside tale, is played with a reload and a change of tale after every step, and compared with a browser that never left.
+- Known not to hold after the browser's Back button, which can bring back an older telling. The next press then saves it over the newer one (see REVIEWS.md).
 
 **Nothing done in one tale changes another's telling.**
 - Proved: saving a telling never writes where another tale's is saved, even if they share a prize.
 - Tested: that random presses in two tales, with reloads and changes between them, leave each as if it had a browser to itself, and that tellings which the browser wouldn't save are kept apart too.
 
 **No saved telling shows a false road, takes a prize away or earns one by being opened.**
-- Proved: whatever the text, a telling that's read from it has only allowed moves, and is at a point that fits them. So all that's proved above holds of it.
+- Proved: however a save was damaged or edited, a telling that's opened from it is one that the rules could have produced.
 - Proved: saving a telling never writes to the list of prizes or to a fireside win. No tale opens on a happy ending, and picking one never awards a prize.
 - Tested: that a walk comes back paused, so that it can't win by itself, that a link wins nothing, and that a damaged telling leaves the others and the wins alone.
 
 ### Where the proofs stop
 
 - What's proved of the game holds of any tale. Page tests that go through each tale's answer or endings take the seven, and only a few of the fireside tales are played through the buttons.
-- They're about the values that the views are given. Which button calls what, the pace of the walk, the words and the drawings are only tested. The tests read back what's drawn, but how it looks was checked by eye, and the music has been run without being heard.
+- They're about the game, and not how the page shows it. Which button does what, which save is read, the pace of the walk, the words and the drawings are only tested. The tests read back what's drawn, but how it looks was checked by eye, and the music has been run without being heard.
 - They take the tales as given, and the tables of what's food and what each place needs. Tests count every way to play by its ending, and compare each place's need with its card.
 - They say nothing of a call that panics, though tests follow every way to play and meet no panic. Those about who may award a prize, and what may be saved, also rest on Stet's experimental model of a page.
 
