@@ -32,3 +32,34 @@ These follow the tickets or README.md, but could cost or puzzle a player.
 - Storage that's full, freed again or blocked, with one tab and with two. Eleven damaged or odd saves, 21 odd addresses, and **Tales** with all 900 half told, which opens in 0.13 seconds.
 
 No other browser was tried, and the music wasn't heard.
+
+## 2027-01-09, of 265a7b3
+
+The code is the same as above, so that review's bugs and questions still stand. This one looked elsewhere, and saw two more bugs in the built page in Chromium.
+
+### Bugs
+
+**1. After one prize couldn't be saved, a tab can lose all its later prizes too, with room to save them and no warning.** It's rare, since it takes storage that was full for a while, and a second tab.
+- Input, with nothing saved: fill the site's local storage, and win The Wolf and the Toll. Dismiss "Your changes couldn't be saved on this device", and free the storage. In a second tab, win A Sympathetic Ear, and close that tab. In the first, press "Next tale" and win The Stepping Stone. Reload.
+- Right answer: The Stepping Stone is won, since the browser had room and saved its telling. README.md says that the browser remembers which tales you've won, and that "if the browser won't save a win, the page says so". Without the second tab, the same steps save both of the first tab's prizes.
+- What it did: it showed "Happily ever after" and 2/7, with no message. The reload gave 1/7, with only A Sympathetic Ear won. The Stepping Stone's telling had been saved as finished, so it has to be played again from the start. Winning The Wolf and the Toll again before the reload saved nothing either, and said nothing. Until the reload, the first tab never counted the second's prize.
+
+**2. Without graphics acceleration, the sleeping giant is missing from the stage in most sizes of window.** His card is right, so the tale can still be solved.
+- Input: in a Chromium that draws without a GPU, as `tab.screenshot` does here, make the window 1280 by 800, at one device pixel to the pixel. Pick A Sympathetic Ear, and press the meadow's card.
+- Right answer: the giant lies across the road, as the card says. He's what stops Pip there.
+- What it did: it drew an empty road with the loaf on it, and a white sliver where the top of his "Zzz" would be. He was missing in 17 of 24 sizes, among them 1366 by 768 and 1440 by 900, but not 1920 by 1080. It's the same at the cliff in The Water of Life, and in the five fireside scenes that were tried. He sleeps in 148 of the 900. With GPU drawing, which was emulated, he showed in all 24 sizes, so it may be Chromium's fault, and most players won't meet it.
+
+### For the owner to decide
+
+- **On a small phone, Pip's walk plays out of sight.** At 390 by 664, win The Wolf and the Toll, scrolling only as far as each button needs. When Pip sets out, 20 of the stage's 208 pixels are in the window, and at 844 by 390 none are. The lines of the walk can still be read. It follows from having the habits above the choices. Should "Send Pip out" bring the stage into view?
+- **A double click on "Another hint" can give away the answer.** In fireside tale 412 at 1280 by 800, double-click the lower half of that button. It becomes "Just tell me" under the pointer, and takes the second click. Should it ignore that one?
+
+### What else was tried, and held
+
+- The words. Each of the 907 tales was played twice at random and once by its hint's answer, with Pip's walk stepped through: about 40,000 steps. Every kind of sentence that came up on a card or under the stage was read. Story always matched what had been narrated, and the stage's markup held the things and moods that the card did. Every answer won, and all 900 first hints give the right reason, by a separate model.
+- The pictures of 39 fireside scenes, chosen to cover each folk in each role, and each obstacle with each fixture. They were compared with and without GPU drawing in three sizes of window, and only the sleeping giant was lost.
+- Wins across the Back button, a frozen tab, a restart of the browser, and storage that's cleared during a tale. None was lost but what was cleared.
+- A loss, the hints, a retry and a win with only Tab and Space. A window 320 wide, a phone held sideways, and forced colors.
+- About 2,200 random clicks, with keys and resizing among them, while the tree turned and the music was on. There was no panic or error.
+
+No other browser, real GPU or screen reader was tried. The music's notes were started, but not heard.
