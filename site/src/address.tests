@@ -137,3 +137,14 @@ test "of the seven, only the first explains the game" {
   press(tab, ["Tales", "The Stepping Stone"])
   expect opening_card(tab) == ["The Stepping Stone", reminder("the Singing Harp")]
 }
+
+// Here Back loads the page again. test/back_and_forward.mjs has the pages that are kept alive.
+test "going back to a link changes no saved telling" {
+  tab = open_tab("/")
+  win_fireside(tab, 1)
+  finished = tab.stored(:local, "telling/1")
+  tab.visit("/?fireside=2")
+  tab.back()
+  expect title(tab) == "{fireside_title(1)} won" and tab.is_visible("Send Agnes out")
+  expect tab.stored(:local, "telling/1") == finished
+}
