@@ -8,6 +8,7 @@ Press a stop's card, or an arrow on the stage, to look along the road. **Rules**
 
     stet run --watch    # serves it at http://127.0.0.1:8080
     stet test           # runs the tests, some of them in Chromium
+    stet test --scripts # also runs those in test/, on the built site
     stet prove          # proves the claims
     stet release        # writes the site to site/dist
 
@@ -42,11 +43,12 @@ A good Long tale takes hundreds of drafts to find, so the search was run once. s
 - A tale opens where it was left, with the tree turned to the action. Pip's walk comes back paused, and an unhappy ending comes back with its buttons.
 - A telling that reached its happy ending is finished, and picking that tale starts it afresh. Otherwise, picking the tale that's on only closes the list.
 - A reload opens the tale that was last on. If that one was finished, or there's none, it opens the first of the seven that isn't won. But a finished fireside tale starts afresh itself, in a new tab too.
+- Whichever tale the browser's Back or Forward brings on shows its latest telling, even if the page wasn't reloaded: a walk is paused, and a finished telling starts afresh. Going back or forward changes no saved telling, and wins nothing.
 - Fireside wins are kept by number, and counted once, from any tab. The tally out of 7 counts only the seven. If the browser won't save a win, the page says so, and counts it while it's open.
 - **Tales** marks a tale as "half told" when it has an unfinished telling of at least one move, even if it's also won.
 - Where two tabs are on the same tale, the one that acted last is saved, and each step of Pip's counts as acting. That's the telling that **Tales** marks and opens, but no tab changes what's on stage in another.
-- The tale that was last on is the last that was opened or played in that tab. A tab that has done neither takes the last from any tab. Following a link to a fireside tale counts as opening it.
-- A saved telling that can't be read, or that the rules couldn't have produced, is dropped whole, and its tale starts afresh. If the browser won't save, tellings are kept for as long as the page is open.
+- The tale that was last on is the last that was opened or played in that tab. A tab that has done neither takes the last from any tab. Following a link to a fireside tale counts as opening it, and so does Back or Forward to a page that the browser kept.
+- A saved telling that can't be read, or that the rules couldn't have produced, is dropped whole, and its tale starts afresh. If the browser won't save, tellings are kept for as long as the page is open, with no notice.
 
 ## The rules that it keeps
 
@@ -111,7 +113,8 @@ A *telling* is one try at a tale: the elders' moves, and how far Pip has walked.
 **A tale that you come back to is just as you left it.**
 - Proved: what's saved of a telling reads back as the same moves at the same point, with the same remembered turn. Reopening it changes nothing, unless it reached the happy ending, and then the tale starts afresh.
 - Tested: that every step is saved, that the right text is looked up, which tale a reload opens, and the "half told" marks, with several tabs and with storage that's full. The answer of each of the seven, and of one fireside tale, is played with a reload and a change of tale after every step, and compared with a browser that never left.
-- Known not to hold after the browser's Back button, which can bring back an older telling. The next press then saves it over the newer one (see REVIEWS.md).
+- Proved: taking up a page that the browser kept saves no telling and awards no win.
+- Tested, in the built site: random play in three tales, with Back and Forward among four pages that the browser kept, shows what a browser that never left does, and changes nothing that's saved but which tale was last on.
 
 **Nothing done in one tale changes another's telling.**
 - Proved: saving a telling never writes where another tale's is saved, even if they share a prize.
@@ -140,7 +143,7 @@ A *telling* is one try at a tale: the elders' moves, and how far Pip has walked.
 
 ## The code
 
-It's all in site/src, apart from slow/, which has the command that writes the book, proofs/, where `stet prove` saves the proofs that took a long search, and saved/, where `stet accept` records the types that the browser keeps.
+It's all in site/src, apart from test/, which drives the built site in Chromium for what a page test can't reach, slow/, which has the command that writes the book, proofs/, where `stet prove` saves the proofs that took a long search, and saved/, where `stet accept` records the types that the browser keeps.
 
 | | |
 |-|-|

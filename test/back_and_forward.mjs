@@ -69,6 +69,19 @@ test("a telling that couldn't be saved comes back too", () => with_browser(async
   assert.equal(await heading(tab), "Agnes at the wood")
 }))
 
+test("Back from another site shows what another tab did meanwhile", () => with_browser(async open_tab => {
+  const tab = await open_tab("/")
+  await tab.press("Tales")
+  await tab.visit(tab.origin.replace("127.0.0.1", "localhost"))
+  const other = await open_tab("/")
+  await other.press("Send Agnes out", "Walk on", "Tales", stone.title)
+  await start_walk(other, stone)
+  await other.press("Skip to the end")
+  await go(tab, -1)
+  assert.equal(await heading(tab), "Agnes at the wood")
+  assert.deepEqual(await tab.texts("nav small, button:has(.half-told) b"), ["1/7", `1. ${wolf.title}`])
+}))
+
 const tales = [wolf, stone, heron]
 
 // Each step leaves Pip standing still, and the last one wins.

@@ -10,8 +10,9 @@ import ./views/prompt { Prompt }
 import ./views/road { Road }
 
 // Nothing is saved but by `award`, whose callers have to prove that the tale was won, and by
-// `keep`, which is proved never to write to the list of prizes or to a fireside win.
-claim never uses Storage.set except [progress.award, bookmarks.keep]
+// `keep` and `mark_last_on`, which are proved never to write to the list of prizes or to a fireside
+// win.
+claim never uses Storage.set except [progress.award, bookmarks.keep, bookmarks.mark_last_on]
 
 view Page() {
   <main class="light">

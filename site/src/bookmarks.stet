@@ -62,6 +62,13 @@ pub fn keep(performance: Performance) {
     @unsaved[id] = Unsaved { text, in_place_of: Storage.get(:local, key_of(id)) }
   }
 
+  mark_last_on(id)
+}
+
+pub fn mark_last_on(id: TaleId) {
+  // It writes over no telling and no win.
+  claim before Storage.set(_, key, _) { key == last_on_key }
+
   _ = Storage.set(:session, last_on_key, id.name())
   _ = Storage.set(:local, last_on_key, id.name())
 }

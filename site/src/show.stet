@@ -100,11 +100,31 @@ fn tale_to_open() -> Tale {
   tales[progress.first_unwon() else 0]
 }
 
-// Following a link opens a tale, just as picking it does. A reload of that address doesn't.
+// Following a link makes its tale the last on, just as picking it does. A reload of that address
+// doesn't.
 task remember_the_link {
   if address.linked() is not none and not bookmarks.was_last_here(@tale.id()) {
-    bookmarks.keep(@performance)
+    bookmarks.mark_last_on(@tale.id())
   }
+}
+
+// Back or Forward can bring this page back without reloading it, after its tale has been played on
+// in another.
+task notice_coming_back {
+  loop {
+    await Window.wait_for(["pagehide"])
+    pause()
+    await Window.wait_for(["pageshow"])
+    come_back()
+  }
+}
+
+fn come_back() {
+  claim bookmarks.keep never called and progress.award never called
+
+  @performance = reopened(@tale)
+  @peek = none
+  bookmarks.mark_last_on(@tale.id())
 }
 
 fn reopened(wanted: Tale) -> Performance { bookmark.reopen(wanted, bookmarks.left_in(wanted)) }
@@ -176,7 +196,7 @@ fn follow_pip() {
   follow_the_action()
 }
 
-// Every change to the performance ends with this.
+// Every change that the player makes to the performance ends with this.
 fn follow_the_action() {
   @peek = none
   bookmarks.keep(@performance)

@@ -139,7 +139,7 @@ class Tab {
   }
 
   visit(address) {
-    return this.#navigate("Page.navigate", { url: this.origin + address })
+    return this.#navigate("Page.navigate", { url: new URL(address, this.origin).href })
   }
 
   reload() {
