@@ -1,4 +1,4 @@
-import test_tabs { css, open_tab, wait }
+import test_tabs { BrowserTab, css, open_tab, wait }
 import ./playing { fail_well, narration, play, press, tally }
 
 with test_tabs
@@ -97,4 +97,50 @@ test "a walk that's cut short earns nothing" {
   tab = open_tab("/")
   play(tab, "Drop the cheese", "Drop the coin")
   expect tab.is_visible("That’s not how the story goes") and tally(tab) == ["0/7"]
+}
+
+fn win_the_wolf(tab: BrowserTab) {
+  play(tab, "Walk on, Call the wolf a lapdog", "Walk on, Walk on, Drop the coin")
+}
+
+fn win_the_stone(tab: BrowserTab) {
+  play(tab, "Walk on, Drop the key", "Walk on, Walk on, Bounce the bed to splinters")
+}
+
+fn has_notice(tab: BrowserTab) -> Bool { tab.screen().contains("be saved on this device") }
+
+fn dismiss_notice(tab: BrowserTab) {
+  expect has_notice(tab)
+  tab.click("Dismiss")
+  wait(1s)
+  expect not has_notice(tab)
+}
+
+test "a prize that couldn't be saved is saved with the next, beside another tab's" {
+  first = open_tab("/")
+  first.set_storage_full(true)
+  win_the_wolf(first)
+  dismiss_notice(first)
+  first.set_storage_full(false)
+
+  second = open_tab("/")
+  press(second, ["Tales", "A Sympathetic Ear"])
+  play(second, "Laugh at the old woman’s shawl", "Walk on, Walk on, Shout up the giant’s nose")
+  second.close()
+
+  first.click("Next tale")
+  win_the_stone(first)
+  expect not has_notice(first) and tally(first) == ["3/7"]
+  first.reload()
+  expect tally(first) == ["3/7"]
+}
+
+test "each prize that can't be saved gets a notice" {
+  tab = open_tab("/")
+  tab.set_storage_full(true)
+  win_the_wolf(tab)
+  dismiss_notice(tab)
+  tab.click("Next tale")
+  win_the_stone(tab)
+  expect tally(tab) == ["2/7"] and has_notice(tab)
 }
