@@ -1,5 +1,6 @@
+import random
 import test_tabs { BrowserTab, css, open_tab, wait }
-import ./playing { fail_well, narration, play, press, tally }
+import ./playing { fail_well, make_moves, narration, play, press, tally, win_fireside }
 
 with test_tabs
 
@@ -143,4 +144,49 @@ test "each prize that can't be saved gets a notice" {
   tab.click("Next tale")
   win_the_stone(tab)
   expect tally(tab) == ["2/7"] and has_notice(tab)
+}
+
+// The first three are of the seven, and the other two are short fireside tales.
+fn win(tab: BrowserTab, choice: Int) {
+  if choice >= 3 { return win_fireside(tab, choice) }
+  press(tab, ["Tales", css("dialog ol li:nth-child({choice + 1}) button"), "Send Agnes out"])
+  make_moves(tab, tales[choice], tales[choice].answer)
+  tab.click("Skip to the end")
+}
+
+fn expect_counted(tab: BrowserTab, won: Set<Int>) {
+  of_the_seven = [0, 1, 2].filter(choice => won.has(choice))
+  expect tally(tab) == ["{of_the_seven.size}/7"]
+  tab.click("Tales")
+  expect tab.texts(css(".won b")) == of_the_seven.map(i => "{i + 1}. {tales[i].title}")
+  expect tab.texts(css("#won-short")) == ["{won.size - of_the_seven.size} of 300 won"]
+  tab.click("Close")
+}
+
+test "however storage fills and tabs take turns, a win is saved or gets a notice, and costs none" {
+  set_time_limit(120s)
+  var dice = random.new(each(1, 2, 3, 4, 5, 6))
+  tabs = [open_tab("/"), open_tab("/")]
+  var saved = Set<Int>(), unsaved = [List<Int>(), List<Int>()]
+  for _ in 0..10 {
+    (at, choice, is_full) = (dice.below(2), dice.below(5), dice.below(3) > 0)
+    tabs[at].set_storage_full(is_full)
+    win(tabs[at], choice)
+    unsaved[at].push(choice)
+    if not is_full {
+      for earlier in replace(edit unsaved[at], []) { saved.add(earlier) }
+    }
+
+    if saved.has(choice) { expect not has_notice(tabs[at]) } else { dismiss_notice(tabs[at]) }
+    if dice.below(4) == 0 {
+      tabs[at].reload()
+      unsaved[at].clear()
+    }
+
+    for i, tab in tabs {
+      var won = copy saved
+      for own in unsaved[i] { won.add(own) }
+      expect_counted(tab, won)
+    }
+  }
 }
