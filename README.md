@@ -44,7 +44,8 @@ A good Long tale takes hundreds of drafts to find, so the search was run once. s
 - A telling that reached its happy ending is finished, and picking that tale starts it afresh. Otherwise, picking the tale that's on only closes the list.
 - A reload opens the tale that was last on. If that one was finished, or there's none, it opens the first of the seven that isn't won. But a finished fireside tale starts afresh itself, in a new tab too.
 - Whichever tale the browser's Back or Forward brings on shows its latest telling, even if the page wasn't reloaded: a walk is paused, and a finished telling starts afresh. Going back or forward changes no saved telling, and wins nothing.
-- Fireside wins are kept by number, and counted once, from any tab. The tally out of 7 counts only the seven. If the browser won't save a win, the page says so, and counts it while it's open.
+- Each win, fireside or not, is kept by itself and counted once, from any tab. Prizes that older versions of the page saved in a list still count. The tally out of 7 counts only the seven.
+- Every win that the browser won't save gets a notice. The page counts it while it's open, and saves it along with that tab's next win, if there's room by then.
 - **Tales** marks a tale as "half told" when it has an unfinished telling of at least one move, even if it's also won.
 - Where two tabs are on the same tale, the one that acted last is saved, and each step of Pip's counts as acting. That's the telling that **Tales** marks and opens, but no tab changes what's on stage in another.
 - The tale that was last on is the last that was opened or played in that tab. A tab that has done neither takes the last from any tab. Following a link to a fireside tale counts as opening it, and so does Back or Forward to a page that the browser kept.
@@ -100,8 +101,12 @@ A *telling* is one try at a tale: the elders' moves, and how far Pip has walked.
 **A win is a real one, and a good walk wins.**
 - Proved: Pip passes a stop exactly when no habit was fatal there, no folk bar the way, and the land needs nothing, has a whole bridge or has what it needs to hand. Pip reaches the prize exactly when every stop is passed. Otherwise the ending names the stop where Pip was stopped.
 - Proved: an elder is rescued exactly when Pip reaches the prize, unless they were spent by the other, or eaten or given away by Pip. The ending is the happy one exactly when both are rescued.
-- Proved: no win is saved, and the list of prizes isn't changed, except for a telling that has reached its happy ending. Saving a fireside win writes that number's win and nothing else.
-- Tested: that a happy ending does get its win, whether the walk is watched or skipped, and that it's saved and counted once. Also that one of the seven adds its own prize to the list and keeps the others, and that a fireside tale adds none.
+- Proved: no win is saved except for a telling that has reached its happy ending.
+- Tested: that a happy ending does get its win, whether the walk is watched or skipped, that it's counted once, and that a fireside tale adds none of the seven prizes.
+
+**A win is saved, or the page says that it wasn't. No win costs another.**
+- Proved: saving a win writes that tale's win and nothing else, and never removes one. Nothing else that the page saves is written over a win, or over an older save's list of prizes.
+- Tested, with random wins in two tabs as storage fills and empties: that each is saved or gets a notice, that an unsaved one is saved with the next, and what each tab counts. Also, in the built site, two tabs that win at the same moment.
 
 **No elder is shown as both rescued and enchanted, and a rescue takes nothing else.**
 - Proved: nobody is rescued until Pip's last step is over. A rescue takes the rescued out of the basket and off the ground at every stop, and changes nothing else about either. With nobody rescued, it changes nothing at all.
@@ -122,7 +127,7 @@ A *telling* is one try at a tale: the elders' moves, and how far Pip has walked.
 
 **No saved telling shows a false road, takes a prize away or earns one by being opened.**
 - Proved: however a save was damaged or edited, a telling that's opened from it is one that the rules could have produced.
-- Proved: saving a telling never writes to the list of prizes or to a fireside win. No tale opens on a happy ending, and picking one never awards a prize.
+- Proved: saving a telling never writes over a win. No tale opens on a happy ending, and picking one never awards a prize.
 - Tested: that a walk comes back paused, so that it can't win by itself, that a link wins nothing, and that a damaged telling leaves the others and the wins alone.
 
 ### Where the proofs stop
@@ -152,7 +157,7 @@ It's all in site/src, apart from test/, which drives the built site in Chromium 
 | repertoire.stet, address.stet | Finds any tale by its id, and keeps the address in step with the stage. |
 | words/ | Turns scenes, moves and Pip's walk into sentences. |
 | show.stet | Holds the performance that's on, and where the player is looking. |
-| progress.stet, bookmarks.stet | What the browser keeps: the prizes, the fireside wins, and where each tale was left. |
+| progress.stet, bookmarks.stet | What the browser keeps: the wins, and where each tale was left. |
 | stage/ | The theater. The tree is SVG pages, stood up and turned by CSS. |
 | art/ | The drawings. |
 | views/ | The cards and leaflets round the stage. |

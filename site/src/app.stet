@@ -9,10 +9,9 @@ import ./views/menu { Menu }
 import ./views/prompt { Prompt }
 import ./views/road { Road }
 
-// Nothing is saved but by `award`, whose callers have to prove that the tale was won, and by
-// `keep` and `mark_last_on`, which are proved never to write to the list of prizes or to a fireside
-// win.
-claim never uses Storage.set except [progress.award, bookmarks.keep, bookmarks.mark_last_on]
+// Nothing is saved but by `save_win`, whose callers have to prove that the tale was won, and by
+// `keep` and `mark_last_on`, which are proved never to write over a win.
+claim never uses Storage.set except [progress.save_win, bookmarks.keep, bookmarks.mark_last_on]
 
 view Page() {
   <main class="light">

@@ -2,7 +2,6 @@
 import ./progress
 import ./repertoire
 import ./rules/bookmark
-import ./rules/numbers { Number }
 import ./rules/performance { Performance }
 import ./rules/tale { Tale, TaleId }
 
@@ -44,10 +43,10 @@ pub fn last_on() -> Tale? {
 pub fn was_last_here(id: TaleId) -> Bool { Storage.get(:session, last_on_key) == some(id.name()) }
 
 pub fn keep(performance: Performance) {
-  // It never writes to the list of prizes, to a fireside win, or over another tale's telling.
+  // It never writes to the list of prizes, to a win, or over another tale's telling.
   claim before Storage.set(_, key, _) { key != progress.prizes_key }
   claim before Storage.set(_, key, _) {
-    every number: Number { key != progress.key_of_win(number) }
+    every won: TaleId { key != progress.key_of_win(won) }
   }
 
   claim before Storage.set(_, key, _) {

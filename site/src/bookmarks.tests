@@ -1,7 +1,7 @@
 import test_tabs { BrowserTab, css, open_tab, role, wait }
 import ./playing {
-  card, drawn, fail_well, heading, held_by, marked_tales, narration, play, press, send_elders,
-  tally,
+  card, drawn, fail_well, heading, held_by, marked_tales, narration, play, press, saved_wins,
+  send_elders, tally,
 }
 
 with test_tabs
@@ -281,7 +281,7 @@ test "a saved telling earns no prize by being opened, even at or just short of t
   expect heading(tab) == expected
   press(tab, ["Tales", "The Stepping Stone", "Tales", css("dialog li:first-child button")])
   wait(1m)
-  expect heading(tab) == expected and tab.stored(:local, "prizes") is none
+  expect heading(tab) == expected and saved_wins(tab) == []
 }
 
 test "prizes that were saved before tellings were kept still count" {

@@ -4,7 +4,7 @@ import ./fireside/book
 import ./rules/numbers { Number }
 import ./playing {
   fail_well, fireside_title, heading, make_moves, offend_the_first_folk, open_fireside, play,
-  play_answer, press, tally, title, type_number, win_fireside,
+  play_answer, press, saved_wins, tally, title, type_number, win_fireside,
 }
 
 with test_tabs
@@ -212,7 +212,7 @@ test "Next tale wraps round within a length, and a reload starts a finished tale
   play_answer(tab, 1)
   tab.reload()
   expect title(tab) == "{fireside_title(1)} won" and tab.is_visible("Send Agnes out")
-  expect tally(tab) == ["0/7"] and tab.stored(:local, "prizes") is none
+  expect tally(tab) == ["0/7"] and saved_wins(tab) == ["won/1", "won/300"]
   expect counts(tab) == ["2 of 300", "0 of 300", "0 of 300"]
   press(tab, ["Tales", "Short"])
   expect title(tab) == fireside_title(2)

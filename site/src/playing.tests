@@ -14,6 +14,10 @@ pub fn narration(tab: BrowserTab) -> Text { tab.texts(css(".narration")).join(""
 
 pub fn tally(tab: BrowserTab) -> List<Text> { tab.texts(css("nav small")) }
 
+pub fn saved_wins(tab: BrowserTab) -> List<Text> {
+  tab.stored_keys(:local).filter(key => key == "prizes" or key.starts_with("won/"))
+}
+
 // What the card of a stop says. They're numbered from 1, as on the page.
 pub fn card(tab: BrowserTab, number: Int) -> List<Text> {
   tab.texts(css(".stop:nth-child({number}) li"))

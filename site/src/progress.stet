@@ -3,85 +3,77 @@ import json { Json }
 import storage
 import widgets/toasts
 import ./bookmarks
-import ./rules/numbers { Number }
+import ./repertoire
+import ./rules/numbers
 import ./rules/performance { Performance }
-import ./rules/tale { Prize }
+import ./rules/tale { Prize, TaleId }
 import ./rules/tales { tales }
 
+// Each win has a key of its own, so no other save can cost it, even one at the same moment.
+const win_prefix = "won/"
+
+pub fn key_of_win(id: TaleId) -> Text { "{win_prefix}{id.name()}" }
+
+// Older saves have their prizes in one list, which still counts, but is never written.
 data Shelf { prizes: List<Prize> = [] }
 Shelf is Json
-
-fn Shelf.add(edit self, prize: Prize) {
-  // Winning one prize never costs another, or brings one that wasn't won.
-  claim every other: Prize {
-    @prizes.has(other) == (other == prize or (old @prizes).has(other))
-  }
-
-  if not @prizes.has(prize) { @prizes.push(prize) }
-}
 
 pub const prizes_key = "prizes"
 
 live shelf = storage.slot(prizes_key, Shelf {})
 
-pub live tales_won = tales.count(tale => has_won(tale.prize))
+fn is_shelved(id: TaleId) -> Bool { id is :classic(prize) and @shelf.value.prizes.has(prize) }
 
-pub fn has_won(prize: Prize) -> Bool { @shelf.value.prizes.has(prize) }
+fn has_own_key(id: TaleId) -> Bool { Storage.get(:local, key_of_win(id)) is not none }
 
-pub fn first_unwon() -> Int? { tales.find_where(tale => not has_won(tale.prize)) }
-
-// Each fireside win has a key of its own, so no other save can cost it, even one at the same
-// moment.
-const win_prefix = "won/"
-
-pub fn key_of_win(number: Number) -> Text { "{win_prefix}{number}" }
-
-fn read_wins() -> List<Number> {
-  numbers.all().filter(number => Storage.get(:local, key_of_win(number)) is not none)
-}
+fn read_wins() -> List<TaleId> { repertoire.ids().filter(id => has_own_key(id)) }
 
 var saved_wins = read_wins()
 live other_tabs = storage.watch(win_prefix, on.outside_change: @saved_wins = read_wins())
 
-// A win that the browser wouldn't save counts for as long as the page is open.
-var unsaved_wins = List<Number>()
+type Finished = Performance where it.is_finished()
 
-pub live fireside_wins = Set.of(@saved_wins + @unsaved_wins)
+// A win that the browser wouldn't save counts while the page is open, and is tried again with each
+// later one.
+var unsaved_wins = List<Finished>()
+
+live wins = Set.of(@saved_wins + @unsaved_wins.map(won_in => won_in.tale.id()))
+
+pub live tales_won = tales.count(tale => has_won(tale.prize))
+
+pub fn has_won(prize: Prize) -> Bool { is_shelved(:classic(prize)) or @wins.has(:classic(prize)) }
+
+pub fn first_unwon() -> Int? { tales.find_where(tale => not has_won(tale.prize)) }
+
+pub live fireside_wins = Set.of(numbers.all().filter(number => @wins.has(:fireside(number))))
 
 pub live has_won_any = @tales_won > 0 or @fireside_wins.size > 0
 
 pub fn award(won_in: Performance) {
   proved require won_in.is_finished()
 
-  match won_in.tale.id() {
-    :classic(prize) => shelve(prize, won_in)
-    :fireside(number) => count_win(number, won_in)
+  is_saved = save_win(won_in)
+  @unsaved_wins = @unsaved_wins.filter(earlier => not save_win(earlier))
+  @saved_wins = read_wins()
+  if not is_saved {
+    @unsaved_wins.push(won_in)
+    toasts.show("This win couldn’t be saved on this device.", kind: :error, duration: 0s)
   }
 }
 
-fn shelve(prize: Prize, won_in: Performance) {
-  proved require won_in.prize_won() == some(prize) and won_in.tale.number is none
+// Returns false if the win isn't saved, and can't be.
+fn save_win(won_in: Performance) -> Bool {
+  proved require won_in.is_finished()
 
-  @shelf.change(it => it.add(prize))
-}
-
-fn count_win(number: Number, won_in: Performance) {
-  proved require won_in.is_finished() and won_in.tale.number == some(number)
-
-  // It saves just this win, and never takes one away, or writes over a prize or a telling.
+  // It saves just this win, and never takes one away, or writes over the list or a telling.
   claim before Storage.set(_, key, text) {
     text is not none and key != prizes_key and not key.starts_with(bookmarks.key_prefix)
   }
 
   claim before Storage.set(_, key, _) {
-    every other: Number { (key == key_of_win(other)) == (other == number) }
+    every other: TaleId { (key == key_of_win(other)) == (other == won_in.tale.id()) }
   }
 
-  if @saved_wins.has(number) { return }
-  if Storage.set(:local, key_of_win(number), "won") {
-    @saved_wins = read_wins()
-  } else {
-    @unsaved_wins.push(number)
-    toasts.show("This win couldn’t be saved on this device.", kind: :error, duration: 0s)
-  }
+  id = won_in.tale.id()
+  is_shelved(id) or has_own_key(id) or Storage.set(:local, key_of_win(id), "won")
 }

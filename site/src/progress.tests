@@ -1,6 +1,6 @@
 import random
 import test_tabs { BrowserTab, css, open_tab, wait }
-import ./playing { fail_well, make_moves, narration, play, press, tally, win_fireside }
+import ./playing { fail_well, make_moves, narration, play, press, saved_wins, tally, win_fireside }
 
 with test_tabs
 
@@ -144,6 +144,19 @@ test "each prize that can't be saved gets a notice" {
   tab.click("Next tale")
   win_the_stone(tab)
   expect tally(tab) == ["2/7"] and has_notice(tab)
+}
+
+test "an older save keeps its prizes beside a new one, and winning one again needs no room" {
+  tab = open_tab("/")
+  tab.store(:local, "prizes", `{"prizes":["bird","egg"]}`)
+  tab.set_storage_full(true)
+  win_the_wolf(tab)
+  expect tally(tab) == ["2/7"] and not has_notice(tab)
+  tab.set_storage_full(false)
+  tab.click("Next tale")
+  win_the_stone(tab)
+  tab.reload()
+  expect tally(tab) == ["3/7"] and saved_wins(tab) == ["prizes", "won/harp"]
 }
 
 // The first three are of the seven, and the other two are short fireside tales.
