@@ -1,6 +1,6 @@
 // That Pip's walk can be seen, wherever the page had been scrolled to.
 import test_tabs { BoundingBox, BrowserTab, css, open_tab, wait }
-import ./playing { fail_well, narration }
+import ./playing { fail_well, narration, press }
 
 with test_tabs
 
@@ -20,12 +20,21 @@ fn is_in_window(box: BoundingBox, height: Int) -> Bool {
   box.y >= 0.0 and box.y + box.height <= F64(height)
 }
 
+fn is_all_in_window(tab: BrowserTab, height: Int) -> Bool {
+  [stage, line].all(target => is_in_window(tab.bounding_box(target), height))
+}
+
+fn scroll_to(tab: BrowserTab, y: F64) {
+  tab.scroll_by(css("main"), 0.0, -5000.0)
+  tab.scroll_by(css("main"), 0.0, y)
+}
+
 fn top_of(tab: BrowserTab, target: Str) -> F64 { tab.bounding_box(target).y }
 
 test "on a phone, sending Pip out shows the stage and its line, and then lets the player scroll" {
   tab = ready_to_send_pip(390, 664)
   tab.click("Send Pip out")
-  expect is_in_window(tab.bounding_box(stage), 664) and is_in_window(tab.bounding_box(line), 664)
+  expect is_all_in_window(tab, 664)
 
   tab.scroll_by(stage, 0.0, 2000.0)
   road = top_of(tab, css(".road"))
@@ -45,4 +54,45 @@ test "in a large window, sending Pip out scrolls nothing" {
   before = top_of(tab, stage)
   tab.click("Send Pip out")
   expect top_of(tab, stage) == before
+}
+
+test "from anywhere in any window, Pip sets out in sight, and nothing scrolls that needn't" {
+  set_time_limit(5m)
+  (width, height) = each(
+    (320, 568),
+    (390, 664),
+    (390, 380),
+    (568, 320),
+    (844, 390),
+    (844, 240),
+    (768, 1024),
+    (932, 430),
+    (1024, 500),
+    (1280, 800),
+  )
+
+  tab = ready_to_send_pip(width, height)
+  for scrolled in [0.0, 60.0, 250.0, 2000.0] {
+    tab.focus("Send Pip out")
+    scroll_to(tab, scrolled)
+    (before, was_in_view) = (top_of(tab, stage), is_all_in_window(tab, height))
+
+    // A key presses the button even when it's out of sight.
+    tab.press("enter")
+    expect is_in_window(tab.bounding_box(pip), height) and tab.is_focused("Pause")
+    if was_in_view { expect top_of(tab, stage) == before }
+    last = tab.bounding_box(line)
+    if last.y + last.height - top_of(tab, stage) <= F64(height) {
+      expect is_all_in_window(tab, height)
+    }
+
+    // Nothing pulls the player back, to the end of the walk.
+    scroll_to(tab, 0.0)
+    top = top_of(tab, stage)
+    wait(1m)
+    expect tab.is_visible("Happily ever after") and top_of(tab, stage) == top
+    tab.click("Tell it again")
+    press(tab, ["Walk on", "Call the wolf a lapdog", "Send Bruno out"])
+    press(tab, ["Walk on", "Walk on", "Drop the coin"])
+  }
 }
