@@ -112,6 +112,9 @@ A *telling* is one try at a tale: the elders' moves, and how far Pip has walked.
 - Proved: nobody is rescued until Pip's last step is over. A rescue takes the rescued out of the basket and off the ground at every stop, and changes nothing else about either. With nobody rescued, it changes nothing at all.
 - Tested: that the page shows this rescue, that Story still tells of the spells, and that a retelling starts with no rescue. Every way to reach a prize is played through the page's buttons, and the basket, the cards and the stage are read back.
 
+**Pip sets out in sight.** "Send Pip out" scrolls as little as it can to show the stage and the line under it. If they don't fit, it shows Pip first, and then as much of the line as it can. Nothing pulls you back if you scroll away.
+- Tested, in ten sizes of window and from four places on the page.
+
 **A late press on Pause, Next or Skip doesn't throw away the ending.**
 - Tested, for each kind of ending and in five sizes of window: none of the ending's buttons is where one of those three was.
 

@@ -23,7 +23,7 @@ view Page() {
     <div class="playhouse">
       <Theater/>
       <Cast/>
-      <p class="narration paper" role="status">{show.narration}</p>
+      <p id="narration" class="narration paper" role="status">{show.narration}</p>
     </div>
     <div class="cards">
       <Habits/>

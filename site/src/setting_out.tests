@@ -1,6 +1,6 @@
 // That Pip's walk can be seen, wherever the page had been scrolled to.
-import test_tabs { BoundingBox, BrowserTab, css, open_tab, wait }
-import ./playing { fail_well, narration, press }
+import test_tabs { BoundingBox, BrowserTab, becomes_true, css, open_tab, wait }
+import ./playing { fail_well, narration }
 
 with test_tabs
 
@@ -37,10 +37,11 @@ test "on a phone, sending Pip out shows the stage and its line, and then lets th
   expect is_all_in_window(tab, 664)
 
   tab.scroll_by(stage, 0.0, 2000.0)
-  road = top_of(tab, css(".road"))
-  expect top_of(tab, stage) < -200.0
+  (top, road) = (top_of(tab, stage), top_of(tab, css(".road")))
+  expect top < -200.0
   wait(2s)
-  expect narration(tab) == "Pip walked on." and top_of(tab, css(".road")) == road
+  expect narration(tab) == "Pip walked on."
+  expect top_of(tab, stage) == top and top_of(tab, css(".road")) == road
 }
 
 test "on a phone held sideways, Pip is in the window on setting out" {
@@ -72,7 +73,10 @@ test "from anywhere in any window, Pip sets out in sight, and nothing scrolls th
   )
 
   tab = ready_to_send_pip(width, height)
+  ready = tab.stored(:local, "telling/bird")
   for scrolled in [0.0, 60.0, 250.0, 2000.0] {
+    tab.store(:local, "telling/bird", ready)
+    tab.reload()
     tab.focus("Send Pip out")
     scroll_to(tab, scrolled)
     (before, was_in_view) = (top_of(tab, stage), is_all_in_window(tab, height))
@@ -85,14 +89,17 @@ test "from anywhere in any window, Pip sets out in sight, and nothing scrolls th
     if last.y + last.height - top_of(tab, stage) <= F64(height) {
       expect is_all_in_window(tab, height)
     }
-
-    // Nothing pulls the player back, to the end of the walk.
-    scroll_to(tab, 0.0)
-    top = top_of(tab, stage)
-    wait(1m)
-    expect tab.is_visible("Happily ever after") and top_of(tab, stage) == top
-    tab.click("Tell it again")
-    press(tab, ["Walk on", "Call the wolf a lapdog", "Send Bruno out"])
-    press(tab, ["Walk on", "Walk on", "Drop the coin"])
   }
+
+  // Nothing pulls the player back, to the end of the walk.
+  scroll_to(tab, 0.0)
+  top = top_of(tab, stage)
+  expect becomes_true(1m, () => tab.is_visible("Happily ever after")) and top_of(tab, stage) == top
+}
+
+test "a double click on Send Pip out presses nothing that the scroll brings under it" {
+  (width, height) = each((390, 664), (390, 760), (320, 568), (844, 390))
+  tab = ready_to_send_pip(width, height)
+  tab.double_click("Send Pip out")
+  expect narration(tab) == "Pip came to the meadow." and tab.is_visible("Pause")
 }

@@ -29,6 +29,7 @@ pub view Theater() {
   <div class="theater">
     <Scissors/>
     <div
+      id="stage"
       class="stage look-{look_of(show.in_view)}"
       role="img"
       aria-label="The paper tree, turned to {describe(show.in_view)}"

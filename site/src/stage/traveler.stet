@@ -43,6 +43,7 @@ fn pose_for(event: Event) -> Literal {
 
 view Puppet(name: Str, pose: Literal, children: view()) {
   <svg
+    id="traveler"
     class="puppet art {pose}"
     class.walks={turning.is_turning and pose == "waits"}
     viewBox="-60 -200 120 200"

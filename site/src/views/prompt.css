@@ -26,7 +26,8 @@ button { font-size: 1rem; }
 }
 .failure b { color: var(--red); font-size: 0.72rem; letter-spacing: 0.08em; text-transform: uppercase; }
 
-.walk { display: grid; gap: 0.25rem; margin: 0; padding: 0; color: var(--faded-ink); line-height: 1.3; list-style: none; }
+/* It has room for four steps from the start, so that the page doesn't shift as Pip sets out. */
+.walk { display: grid; align-content: start; gap: 0.25rem; min-height: calc(4 * 1.3em + 3 * 0.25rem); margin: 0; padding: 0; color: var(--faded-ink); line-height: 1.3; list-style: none; }
 .walk li { margin: 0; }
 .walk li:last-child { color: var(--ink); font-weight: 700; }
 
