@@ -7,6 +7,7 @@ import { createServer } from "node:http"
 import { tmpdir } from "node:os"
 import { extname, join } from "node:path"
 import { setTimeout as sleep } from "node:timers/promises"
+import { read_png } from "./picture.mjs"
 
 const content_types = { ".html": "text/html", ".js": "text/javascript", ".svg": "image/svg+xml" }
 
@@ -113,6 +114,17 @@ class Tab {
   resize(width, height) {
     const size = { width, height, deviceScaleFactor: 1, mobile: false }
     return this.send("Emulation.setDeviceMetricsOverride", size)
+  }
+
+  // With this, the tree turns at once and the figures stand still.
+  reduce_motion() {
+    const features = [{ name: "prefers-reduced-motion", value: "reduce" }]
+    return this.send("Emulation.setEmulatedMedia", { features })
+  }
+
+  async picture() {
+    const { data } = await this.send("Page.captureScreenshot", { optimizeForSpeed: true })
+    return read_png(Buffer.from(data, "base64"))
   }
 
   texts(selector) {
