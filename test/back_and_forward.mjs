@@ -4,6 +4,7 @@ import assert from "node:assert/strict"
 import { test } from "node:test"
 import { setTimeout as sleep } from "node:timers/promises"
 import { with_browser } from "./driver/chromium.mjs"
+import { dice } from "./driver/dice.mjs"
 import { heron, start_walk, stone, wolf } from "./driver/tales.mjs"
 
 const heading = async tab => (await tab.texts(".prompt h2"))[0]
@@ -100,10 +101,6 @@ async function tale_on(tab) {
 const all_that_is_said = tab => tab.texts(".prompt :is(h2, button), .narration, .cast, .road, .in-view h3")
 
 const all_that_is_saved = tab => tab.run(() => ({ ...localStorage, "last-on": "" }))
-
-function dice(seed) {
-  return sides => (seed = seed * 48271 % 2147483647) % sides
-}
 
 for (const seed of [1, 2, 3]) {
   test(`wherever Back and Forward lead, a tale is as it was left (${seed})`, async () => {

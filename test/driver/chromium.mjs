@@ -111,8 +111,8 @@ class Tab {
     return this.run(() => new Promise(done => requestAnimationFrame(() => setTimeout(done))))
   }
 
-  resize(width, height) {
-    const size = { width, height, deviceScaleFactor: 1, mobile: false }
+  resize(width, height, pixel_ratio = 1) {
+    const size = { width, height, deviceScaleFactor: pixel_ratio, mobile: false }
     return this.send("Emulation.setDeviceMetricsOverride", size)
   }
 
