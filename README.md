@@ -115,6 +115,9 @@ A *telling* is one try at a tale: the elders' moves, and how far Pip has walked.
 **Pip sets out in sight.** "Send Pip out" scrolls as little as it can to show the stage and the line under it. If they don't fit, it shows Pip first, and then as much of the line as it can. Nothing pulls you back if you scroll away.
 - Tested, in ten sizes of window and from four places on the page.
 
+**The stage shows all of its scene, with or without graphics acceleration.**
+- Tested, from the built site's pixels without acceleration: the sleeping giant and his "Zzz" in two tales and four sizes of window, and the figures, walls and floor of thirty scenes, in random windows and scrolled at random. Drawing with a GPU was only emulated, and checked by hand.
+
 **A late press on Pause, Next or Skip doesn't throw away the ending.**
 - Tested, for each kind of ending and in five sizes of window: none of the ending's buttons is where one of those three was.
 
@@ -161,7 +164,7 @@ It's all in site/src, apart from test/, which drives the built site in Chromium 
 | words/ | Turns scenes, moves and Pip's walk into sentences. |
 | show.stet | Holds the performance that's on, and where the player is looking. |
 | progress.stet, bookmarks.stet | What the browser keeps: the wins, and where each tale was left. |
-| stage/ | The theater. The tree is SVG pages, stood up and turned by CSS. |
+| stage/ | The theater. The tree is SVG pages, each stood up and turned by CSS, and painted from back to front. |
 | art/ | The drawings. |
 | views/ | The cards and leaflets round the stage. |
 

@@ -10,11 +10,15 @@
   isolation: isolate;
 }
 
-.stage > :global(.full), .depth { position: absolute; inset: 0; width: 100%; height: 100%; }
+.stage > :global(.full) { position: absolute; inset: 0; width: 100%; height: 100%; }
 
-.depth { perspective: 160cqw; perspective-origin: 50% 8cqw; }
-.tree { position: absolute; top: 40.5cqw; left: 50%; transform-style: preserve-3d; }
-.side { position: absolute; transform-style: preserve-3d; }
+/*
+ * Each piece of the tree turns by itself, and they're painted from back to front. If they shared a
+ * 3D space, Chromium would cut them up to sort them, and without a GPU it loses some of the parts.
+ */
+.tree, .side { position: absolute; perspective: 160cqw; perspective-origin: 0 -32.5cqw; }
+.tree { top: 40.5cqw; left: 50%; }
+.side.nearer { z-index: 1; }
 
 .turntable {
   position: absolute;
@@ -24,12 +28,12 @@
   height: 90cqw;
   border-radius: 50%;
   background: var(--paper);
-  transform: translateY(0.15cqw) rotateX(90deg);
+  transform: var(--turn) translateY(0.15cqw) rotateX(90deg);
 }
 
 .rim {
   background: repeating-conic-gradient(var(--red) 0 3deg, var(--gold) 0 6deg);
-  transform: translateY(1.1cqw) rotateX(90deg);
+  transform: var(--turn) translateY(1.1cqw) rotateX(90deg);
 }
 
 .crank {

@@ -35,7 +35,7 @@ pub view Theater() {
       aria-label="The paper tree, turned to {describe(show.in_view)}"
     >
       <Sky/>
-      <div class="depth"><Tree/></div>
+      <Tree/>
       <Traveler/>
       if show.rescued.size == 2 { <Confetti/> }
       <Proscenium/>
@@ -60,7 +60,7 @@ pub view Theater() {
 }
 
 view Tree() {
-  <div class="tree" style.transform="rotateY({turning.facing * -120.0}deg)">
+  <div class="tree" style.--turn="rotateY({turning.facing * -120.0}deg)">
     <div class="turntable rim"></div>
     <div class="turntable"></div>
     for side in @first_side..=@last_side { <Side side={side}/> }
@@ -68,7 +68,11 @@ view Tree() {
 }
 
 view Side(side: Int) {
-  <div class="side look-{look_of(side)}" style.transform="rotateY({side * 120}deg)">
+  <div
+    class="side look-{look_of(side)}"
+    class.nearer={F64(side) == turning.facing.round()}
+    style.--side="rotateY({side * 120}deg)"
+  >
     if side == show.home {
       <Home elders={show.elders_at_home} has_pip={show.beats.is_empty()}/>
     } else if show.road.get(side) is some(scene) {

@@ -17,6 +17,18 @@ test "the tree turns a third of the way round for each stop" {
   expect tab.count(css(".side")) == 1 and turn(tab).contains("rotateY(-120")
 }
 
+test "as the tree turns, the side that faces the audience is painted in front" {
+  tab = open_tab("/")
+  tab.click("Send Agnes out")
+  wait(2s)
+  tab.click("Walk on")
+  for look in ["meadow", "wood"] {
+    wait(350ms)
+    expect drawn(tab, ".side") == 2 and drawn(tab, ".nearer") == 1
+    expect drawn(tab, ".nearer.look-{look}") == 1
+  }
+}
+
 test "looking ahead moves nobody, and the next move turns the tree back" {
   tab = open_tab("/")
   press(tab, ["Send Agnes out", "Look at the River"])

@@ -32,13 +32,15 @@ pub view Wedge(left: view(), right: view(), has_river: Bool = false, children: v
 
 // A figure that stands on the floor, x to the right of the trunk and z in front of it.
 pub view Cutout(x: F64, z: F64, width: F64, height: F64, children: view(), ...svg) {
-  <svg
-    class="cutout art"
-    viewBox="{-width / 2.0} {-height} {width} {height}"
-    style.width="{width / 10.0}cqw"
-    style.translate="{(x - width / 2.0) / 10.0}cqw 0 {z / 10.0}cqw"
-    ...
-  >
-    <g filter="url(#cut)">children()</g>
-  </svg>
+  <div class="stand" style.z-index="{z.round()}">
+    <svg
+      class="cutout art"
+      viewBox="{-width / 2.0} {-height} {width} {height}"
+      style.width="{width / 10.0}cqw"
+      style.translate="{(x - width / 2.0) / 10.0}cqw 0 {z / 10.0}cqw"
+      ...
+    >
+      <g filter="url(#cut)">children()</g>
+    </svg>
+  </div>
 }
