@@ -1,6 +1,6 @@
 import test_tabs { BoundingBox, BrowserTab, css, open_tab, wait }
 import ../fireside/book
-import ../playing { fail_well, make_moves, narration, open_fireside, press, send_elders }
+import ../playing { fail_well, make_moves, narration, open_fireside, play, press, send_elders }
 import ../rules/elders { Move }
 import ../rules/tale { Tale }
 import ../rules/tales { playings, tales }
@@ -91,5 +91,33 @@ test "no button at the curtain is where one was during Pip's walk" {
     }
 
     tab.click("Tell it again")
+  }
+}
+
+fn is_inside(box: BoundingBox, outer: BoundingBox) -> Bool {
+  outer.x <= box.x <= box.x + box.width <= outer.x + outer.width
+    and outer.y <= box.y <= box.y + box.height <= outer.y + outer.height
+}
+
+fn expect_ending_fits(tab: BrowserTab, width: Int, height: Int) {
+  tab.resize(width, height)
+  expect not tab.overflows_horizontally(css("html, .paper, .cast, .prompt button"))
+  expect tab.bounding_boxes(css(".paper, .cast"))
+    .all(card => { card.x >= 0.0 and card.x + card.width <= F64(width) })
+
+  card = tab.bounding_box(css(".prompt"))
+  expect tab.bounding_boxes(css(".portrait, .prompt button")).all(box => is_inside(box, card))
+}
+
+test "two geese and four buttons fit their card on a tablet" {
+  tab = open_tab("/")
+  tab.set_frame_rate(4)
+  play(tab, "Drop the cheese", "Drop the coin")
+  for (width, height) in [
+    (1024, 768), (1180, 820), (1280, 900), (1366, 1024), (960, 1000), (320, 640),
+  ] {
+    expect_ending_fits(tab, width, height)
+    expect tab.count(css(".portrait [data-thing=goose]")) == 2
+    expect tab.count(css(".prompt button")) == 4
   }
 }
