@@ -60,6 +60,16 @@ fn fullest_walks(tale: Tale) -> List<List<Move>> {
   })
 }
 
+fn open_at_agnes(tab: BrowserTab, tale: Tale) {
+  if tale.number is some(number) {
+    open_fireside(tab, number)
+  } else {
+    press(tab, ["Tales", tale.title])
+  }
+
+  tab.click("Send Agnes out")
+}
+
 // The curtain falls with no warning, and none of its choices can be undone.
 test "no button at the curtain is where one was during Pip's walk" {
   set_time_limit(5m)
@@ -70,13 +80,7 @@ test "no button at the curtain is where one was during Pip's walk" {
   tab = open_tab("/")
   tab.resize(width, height)
   tab.set_frame_rate(4)
-  if tale.number is some(number) {
-    open_fireside(tab, number)
-  } else {
-    press(tab, ["Tales", tale.title])
-  }
-
-  tab.click("Send Agnes out")
+  open_at_agnes(tab, tale)
   for moves in fullest_walks(tale) {
     make_moves(tab, tale, moves)
     tab.click("Pause")
@@ -119,5 +123,23 @@ test "two geese and four buttons fit their card on a tablet" {
     expect_ending_fits(tab, width, height)
     expect tab.count(css(".portrait [data-thing=goose]")) == 2
     expect tab.count(css(".prompt button")) == 4
+  }
+}
+
+// The layout goes by both width and height, and changes at 520 and 860 pixels across.
+test "every kind of ending fits a window of any shape" {
+  set_time_limit(5m)
+  tale: Tale = each(tales[5], book.tale(881))
+  tab = open_tab("/")
+  tab.set_reduced_motion(true)
+  open_at_agnes(tab, tale)
+  for moves in fullest_walks(tale) {
+    make_moves(tab, tale, moves)
+    tab.click("Skip to the end")
+    for width in [320, 375, 521, 860, 861, 940, 1100, 1400, 2000] {
+      for height in [400, 700, 900, 1400] { expect_ending_fits(tab, width, height) }
+    }
+
+    tab.click("Tell it again")
   }
 }
