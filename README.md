@@ -118,8 +118,11 @@ A *telling* is one try at a tale: the elders' moves, and how far Pip has walked.
 **The stage shows all of its scene, with or without graphics acceleration.**
 - Tested, from the built site's pixels without acceleration: the sleeping giant and his "Zzz" in two tales and four sizes of window, and the figures, walls and floor of thirty scenes, in random windows and scrolled at random. Drawing with a GPU was only emulated, and checked by hand.
 
+**Every card of every ending fits the window's width, from 320 pixels up.**
+- Tested, for each kind of ending in 36 shapes of window, with the fullest baskets of two tales.
+
 **A late press on Pause, Next or Skip doesn't throw away the ending.**
-- Tested, for each kind of ending and in five sizes of window: none of the ending's buttons is where one of those three was.
+- Tested, for each kind of ending and in six sizes of window: none of the ending's buttons is where one of those three was.
 
 **A tale that you come back to is just as you left it.**
 - Proved: what's saved of a telling reads back as the same moves at the same point, with the same remembered turn. Reopening it changes nothing, unless it reached the happy ending, and then the tale starts afresh.

@@ -17,7 +17,7 @@ h1 { margin: 0; color: var(--gold); font-size: 1.55rem; font-style: italic; }
 .tale-title { margin: 0; font-size: 1.05rem; }
 .badge { background: var(--gold); color: var(--ink); font-weight: 700; }
 
-.cards { display: grid; grid-template-rows: auto 1fr; gap: 0.8rem; }
+.cards { display: grid; grid-template: auto 1fr / minmax(0, 1fr); gap: 0.8rem; }
 
 .narration {
   display: grid;

@@ -9,5 +9,5 @@ h2 { margin: 0; color: var(--red); font-size: 1.5rem; font-style: italic; }
 
 @media (max-width: 520px) {
   nav { flex: 1 1 100%; flex-wrap: nowrap; }
-  nav button { flex: 1 1 auto; gap: 0.25rem; min-height: 2.4rem; padding: 0 0.3rem; font-size: 0.88rem; }
+  nav button { flex: 1 1 auto; gap: 0.25rem; min-height: 2.4rem; padding: 0 0.15rem; font-size: 0.88rem; }
 }

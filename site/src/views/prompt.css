@@ -31,7 +31,7 @@ button { font-size: 1rem; }
 .walk li { margin: 0; }
 .walk li:last-child { color: var(--ink); font-weight: 700; }
 
-.portrait { align-self: center; width: clamp(4.5rem, 100vh - 36rem, 10rem); margin-block: auto; stroke-width: 1.6; }
+.portrait { align-self: center; min-width: 0; width: clamp(4.5rem, 100vh - 36rem, 10rem); margin-block: auto; stroke-width: 1.6; }
 .fates { display: flex; justify-content: center; gap: 1rem; margin-block: auto; }
 
 @media (max-width: 860px) {

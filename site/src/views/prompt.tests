@@ -73,7 +73,7 @@ fn open_at_agnes(tab: BrowserTab, tale: Tale) {
 // The curtain falls with no warning, and none of its choices can be undone.
 test "no button at the curtain is where one was during Pip's walk" {
   set_time_limit(5m)
-  (width, height) = each((1280, 800), (870, 560), (740, 360), (390, 800), (320, 568))
+  (width, height) = each((1280, 800), (1024, 768), (870, 560), (740, 360), (390, 800), (320, 568))
 
   // The first has all three kinds of ending, and no tale has a fuller basket than the second.
   tale: Tale = each(tales[5], book.tale(881))
@@ -105,7 +105,7 @@ fn is_inside(box: BoundingBox, outer: BoundingBox) -> Bool {
 
 fn expect_ending_fits(tab: BrowserTab, width: Int, height: Int) {
   tab.resize(width, height)
-  expect not tab.overflows_horizontally(css("html, .paper, .cast, .prompt button"))
+  expect not tab.overflows_horizontally(css("html, header, .paper, .cast, .prompt button"))
   expect tab.bounding_boxes(css(".paper, .cast"))
     .all(card => { card.x >= 0.0 and card.x + card.width <= F64(width) })
 
