@@ -18,7 +18,7 @@ It's written in Stet, whose pages are experimental, and needs Node 22.15 or late
 
 - Both unhappy endings offer "Retry only Agnes". It puts her at the first stop of the untouched road, and remembers Bruno's turn from that ending.
 - Once she has failed, "Send Bruno out as before" is offered beside "Send Bruno out". It makes his remembered moves in order, pocketing included. They're moves like any others, for Story, for Undo and for winning.
-- **Her new turn may have made one of his moves impossible,** if she took what he pocketed or no longer opens his way. The ticket doesn't say what happens then. He makes the moves before that one and stops, the card says what he can't do, and you choose for him from there. No move is skipped or swapped for another, since you didn't choose that.
+- Bruno stops before the first remembered move that isn't allowed, as when Agnes has taken what he pocketed or no longer opens his way. The card says what he can't do, and you choose for him from there. No move is skipped or swapped for another, since you didn't choose that. The card may say so after plain "Send Bruno out" too.
 - His turn is part of that tale's telling, so it stays remembered through Undo, a reload and a change of tale. "Tell it again", "Retry only Bruno" and a happy ending forget it, and another "Retry only Agnes" replaces it. By itself it doesn't make a tale half told.
 
 ## Fireside tales
