@@ -53,7 +53,7 @@ test("Forward shows what was taken back since", () => with_browser(async open_ta
 test("a walk that was running comes back paused, and wins nothing", () => with_browser(async open_tab => {
   const tab = await open_tab("/")
   await start_walk(tab, wolf)
-  await tab.press(...Array(8).fill("Next"))
+  await tab.press("Pause", ...Array(8).fill("Next"), "Play")
   await tab.visit("/?fireside=412")
   await go(tab, -1)
   await sleep(3000)
