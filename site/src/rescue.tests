@@ -4,8 +4,9 @@ import ./playing {
   card, drawn, fail_well, held_by, make_moves, narration, play, press, send_elders,
 }
 import ./rules/scene { Scene }
-import ./rules/tales { playings, tales }
+import ./rules/tales { tales }
 import ./rules/things { Elder }
+import ./testing/ways { playings, walk_after }
 import ./words/facts { facts }
 
 with test_tabs
@@ -119,7 +120,7 @@ test "however the prize is reached, the page shows all that Pip left but the res
   tab.set_frame_rate(4)
   tab.click("Send Agnes out")
   for moves in playings(tale.begin(), 2) {
-    journey = tale.journey(tale.after(moves) else panic("a move isn't allowed"))
+    journey = walk_after(tale, moves)
     if journey.ending is :stopped(_) { continue }
     make_moves(tab, tale, moves)
     tab.click("Skip to the end")

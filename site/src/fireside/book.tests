@@ -5,21 +5,14 @@ import ../rules/habits { Habit }
 import ../rules/numbers { Length, numbers_of }
 import ../rules/scene { Place }
 import ../rules/tale { Prize }
-import ../rules/tales { playings, tales }
-import ../rules/youngest { Journey }
+import ../rules/tales { tales }
+import ../testing/ways { pair, playings, walk_after }
 import ../words/facts { facts }
 import ../words/story
 
 fn tales_of(length: Length) -> List<Tale> { numbers_of(length).map(number => tale(number)) }
 
 pub fn all_tales() -> List<Tale> { numbers.all().map(number => tale(number)) }
-
-fn walk_after(told: Tale, moves: [Move]) -> Journey {
-  told.journey(told.after(moves) else panic("a move isn't allowed"))
-}
-
-// Where and how each elder fails, whatever they pocketed.
-fn pair(moves: [Move]) -> List<Move> { moves.filter(move => move is not :pocket(_)) }
 
 fn kinds(moves: [Move]) -> List<Text> {
   moves.filter_map(move => match move {

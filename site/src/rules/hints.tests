@@ -1,8 +1,9 @@
 // A hint may point to one answer among several, but it mustn't rule out any of the others.
+import ../testing/ways { playings }
 import ./elders { Move }
 import ./scene { Scene }
 import ./tale { Tale }
-import ./tales { playings, tales }
+import ./tales { tales }
 import ./things { Elder, Item, Thing, plain }
 import ./youngest { Beat }
 

@@ -1,4 +1,5 @@
-import ./tales { playings, tales }
+import ../testing/ways { playings }
+import ./tales { tales }
 import ./things { plain }
 
 // Plays the moves, sending out whoever is next.

@@ -3,8 +3,8 @@ import ../fireside/book
 import ../playing { fail_well, make_moves, narration, open_fireside, play, press, send_elders }
 import ../rules/elders { Move }
 import ../rules/tale { Tale }
-import ../rules/tales { playings, tales }
-import ../rules/youngest { Journey }
+import ../rules/tales { tales }
+import ../testing/ways { playings, walk_after }
 
 with test_tabs
 
@@ -39,10 +39,6 @@ test "pressing Pause just as the curtain falls doesn't throw away the ending" {
   wait(2s)
   press_blindly(tab)
   expect tab.texts(css(".prompt h2")) == ["Happily ever after"]
-}
-
-fn walk_after(tale: Tale, moves: [Move]) -> Journey {
-  tale.journey(tale.after(moves) else panic("a move isn't allowed"))
 }
 
 // For each kind of ending, the way to it on which Pip carries the most. A full basket takes more

@@ -1,8 +1,9 @@
 import ../fireside/book
 import ../rules/numbers { Length, numbers_of }
 import ../rules/tale { Tale }
-import ../rules/tales { playings, tales }
+import ../rules/tales { tales }
 import ../rules/things { Item, Thing, plain }
+import ../testing/ways { playings, telling_after }
 
 const river = Scene {
   place: :river,
@@ -86,7 +87,7 @@ test "nor can a stop in any fireside tale" {
 fn expect_full_cards(tale: Tale) {
   var scenes = Set<(Int, Scene)>()
   for moves in playings(tale.begin(), 0) + playings(tale.begin(), 1) + playings(tale.begin(), 2) {
-    telling = tale.after(moves) else panic("a move isn't allowed")
+    telling = telling_after(tale, moves)
     for at, scene in telling.road { scenes.add((at, what_matters(scene))) }
     for beat in tale.journey(telling).beats { scenes.add((beat.at, what_matters(beat.scene))) }
   }

@@ -1,9 +1,10 @@
 import ../fireside/book
 import ../rules/numbers { Length, numbers_of }
-import ../rules/tales { playings, tales }
+import ../rules/tales { tales }
+import ../testing/ways { playings, walk_after }
 
 fn whole_story(tale: Tale, moves: [Move]) -> List<Text> {
-  journey = tale.journey(tale.after(moves) else panic("a move isn't allowed"))
+  journey = walk_after(tale, moves)
   tell_moves(tale, moves) + journey.beats.map(tell_beat) + [tell_ending(tale, journey.ending)]
 }
 
