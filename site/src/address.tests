@@ -1,8 +1,8 @@
 import test_tabs { BrowserTab, css, open_tab }
-import ./playing {
-  fireside_title, heading, offend_the_first_folk, open_fireside, play_answer, press, title,
-  win_fireside,
-}
+import ./fireside/book
+import ./rules/tales { tales }
+import ./testing/pressing { offend_the_first_folk, open_fireside, play_answer, press, win }
+import ./testing/reading { fireside_title, heading, title }
 
 with test_tabs
 
@@ -23,7 +23,7 @@ fn all_that_is_set_out(tab: BrowserTab) -> List<Text> {
 
 test "a link opens the tale that its number does anywhere, and can be left again" {
   other = open_tab("/", browser: "other")
-  win_fireside(other, 411)
+  win(other, book.tale(411))
   press(other, ["Tales", "The Water of Life", "Send Agnes out", "Walk on"])
   open_fireside(other, 412)
   expect other.address() == "/?fireside=412"
@@ -64,7 +64,7 @@ test "the address ends in the number, however the tale came to be on" {
   tab = open_tab(each("/?fireside=001", "/?fireside=1&from=mail", "/?fireside=1#top"))
   expect tab.address() == "/?fireside=1"
   tab.click("Send Agnes out")
-  play_answer(tab, 1)
+  play_answer(tab, book.tale(1))
   tab.click("Next tale")
   expect tab.address() == "/?fireside=2" and open_tab("/").address() == "/?fireside=2"
 }
@@ -93,7 +93,7 @@ test "a link works in a browser that won't save" {
 
 test "a link to a saved happy ending wins nothing" {
   tab = open_tab("/")
-  win_fireside(tab, 1)
+  win(tab, book.tale(1))
   finished = tab.stored(:local, "telling/1") else panic("the telling wasn't saved")
 
   friend = open_tab("/", browser: "friend")
@@ -119,10 +119,10 @@ test "a fireside tale explains the game until the browser has won a tale of eith
   linked = open_tab("/?fireside=412")
   expect opening_card(linked) == ["The Key at the Cottage", explanation("the Bottled Moon")]
   if each(true, false) {
-    win_fireside(tab, 1)
+    win(tab, book.tale(1))
   } else {
-    press(tab, ["Call the wolf a lapdog", "Send Bruno out", "Walk on", "Walk on", "Drop the coin"])
-    press(tab, ["Send Pip out", "Skip to the end"])
+    tab.click("Undo")
+    play_answer(tab, tales[0])
   }
 
   for visitor in [linked, open_tab("/?fireside=412")] {
@@ -141,7 +141,7 @@ test "of the seven, only the first explains the game" {
 // Here Back loads the page again. test/back_and_forward.mjs has the pages that are kept alive.
 test "going back to a link changes no saved telling" {
   tab = open_tab("/")
-  win_fireside(tab, 1)
+  win(tab, book.tale(1))
   finished = tab.stored(:local, "telling/1")
   tab.visit("/?fireside=2")
   tab.back()

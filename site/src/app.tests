@@ -1,5 +1,7 @@
 import test_tabs { css, open_tab, wait }
-import ./playing { card, fail_well, narration, press, send_elders }
+import ./testing/pressing { press, send_elders, watch_pip }
+import ./testing/reading { card, narration }
+import ./testing/tellings { lose_the_wolf, prepare_the_wolf }
 
 with test_tabs
 
@@ -18,7 +20,7 @@ test "the habits and the whole road are shown before anyone sets out" {
 
 test "Pip walks to the prize with no help" {
   tab = open_tab("/")
-  fail_well(tab)
+  prepare_the_wolf(tab)
   tab.click("Send Pip out")
   expect narration(tab) == "Pip came to the meadow."
   wait(1m)
@@ -39,8 +41,7 @@ test "Bruno finds the road as Agnes left it" {
 
 test "a wrong pair ends badly, and says which habit was to blame" {
   tab = open_tab("/")
-  press(tab, ["Send Agnes out", "Drop the cheese", "Send Bruno out", "Drop the coin"])
-  press(tab, ["Send Pip out", "Skip to the end"])
+  lose_the_wolf(tab)
   expect narration(tab) == "The wolf asked so nicely that Pip went along, and was not seen again."
   expect tab.texts(css(".habits [aria-current]")) == ["Goes off with anyone who asks nicely."]
   expect tab.is_visible("Pip got no further than the wood, and nobody was rescued.")
@@ -51,11 +52,14 @@ test "a retelling keeps Agnes's failure, or starts from an untouched road" {
   tab = open_tab("/")
   press(tab, ["Send Agnes out", "Walk on", "Call the wolf a lapdog", "Send Bruno out"])
   press(tab, ["Walk on", "Pocket Agnes the frog", "Walk on", "Sniff loudly at the troll"])
-  press(tab, ["Send Pip out", "Skip to the end", "Retry only Bruno"])
+  watch_pip(tab)
+  tab.click("Retry only Bruno")
   expect tab.is_visible("Bruno at the meadow")
   expect card(tab, 2)
     == ["The wolf is too angry to ask anything nicely.", "Lying here: Agnes the frog."]
-  press(tab, ["Drop the coin", "Send Pip out", "Skip to the end", "Tell it again"])
+  tab.click("Drop the coin")
+  watch_pip(tab)
+  tab.click("Tell it again")
   expect tab.is_visible("Agnes at the meadow") and tab.is_disabled("Undo")
   expect card(tab, 2) == ["The wolf nicely asks travelers to leave the road."]
 }
@@ -76,7 +80,7 @@ test "an elder can't walk on from the last stop" {
 
 test "Pip's walk can be paused and stepped, and the cards don't run ahead of it" {
   tab = open_tab("/")
-  fail_well(tab)
+  prepare_the_wolf(tab)
   press(tab, ["Send Pip out", "Pause", "Next", "Next"])
   wait(1m)
   expect narration(tab) == "Pip came to the wood."
@@ -131,7 +135,7 @@ test "on a phone, the habits come above the choices" {
 
 test "Pip's latest steps are listed, without the elders'" {
   tab = open_tab("/")
-  fail_well(tab)
+  prepare_the_wolf(tab)
   press(tab, ["Send Pip out", "Pause", "Next"])
   expect tab.texts(css(".walk li")) == ["Pip came to the meadow.", "Pip walked on."]
 }

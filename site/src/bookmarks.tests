@@ -1,7 +1,10 @@
 import test_tabs { BrowserTab, css, open_tab, role, wait }
-import ./playing {
-  card, drawn, fail_well, heading, held_by, marked_tales, narration, play, press, saved_wins,
-  send_elders, tally,
+import ./testing/pressing { play, press, watch_pip }
+import ./testing/reading {
+  card, drawn, heading, held_by, marked_tales, narration, saved_wins, tally,
+}
+import ./testing/tellings {
+  lose_the_wolf, prepare_the_stone, prepare_the_wolf, win_the_stone, win_the_wolf,
 }
 
 with test_tabs
@@ -52,11 +55,11 @@ test "a tale comes back with the tree turned to the action, and Undo goes back t
 
 test "Next tale goes on from where that one was left, with Pip's walk paused" {
   tab = open_tab("/")
-  make_agnes_a_stepping_stone(tab)
-  press(tab, ["Send Bruno out", "Walk on", "Walk on", "Bounce the bed to splinters"])
+  press(tab, ["Tales", "The Stepping Stone"])
+  prepare_the_stone(tab)
   press(tab, ["Send Pip out", "Next", "Next", "Tales", "The Wolf and the Toll"])
-  fail_well(tab)
-  press(tab, ["Send Pip out", "Skip to the end", "Next tale"])
+  win_the_wolf(tab)
+  tab.click("Next tale")
   wait(1m)
   expect narration(tab) == "Pip came to the river." and tally(tab) == ["1/7"]
   tab.click("Play")
@@ -66,8 +69,7 @@ test "Next tale goes on from where that one was left, with Pip's walk paused" {
 
 test "a finished tale starts afresh, whether or not it's the one that's on" {
   tab = open_tab("/")
-  fail_well(tab)
-  press(tab, ["Send Pip out", "Skip to the end"])
+  win_the_wolf(tab)
   if each(true, false) { tab.click("Next tale") }
   press(tab, ["Tales", "The Wolf and the Toll, won"])
   expect tab.is_visible("Send Agnes out") and tally(tab) == ["1/7"]
@@ -75,7 +77,7 @@ test "a finished tale starts afresh, whether or not it's the one that's on" {
 
 test "an unhappy ending comes back with its buttons" {
   tab = open_tab("/")
-  play(tab, "Drop the cheese", "Drop the coin")
+  lose_the_wolf(tab)
   tab.reload()
   expect heading(tab) == "That’s not how the story goes" and tally(tab) == ["0/7"]
   tab.click("Retry only Bruno")
@@ -88,7 +90,7 @@ test "what a retelling took back stays taken back" {
     each(("Retry only Bruno", "Bruno at the meadow"), ("Tell it again", "Agnes at the meadow"))
 
   tab = open_tab("/")
-  play(tab, "Drop the cheese", "Drop the coin")
+  lose_the_wolf(tab)
   tab.click(button)
   tab.reload()
   expect heading(tab) == expected
@@ -96,7 +98,7 @@ test "what a retelling took back stays taken back" {
 
 test "a walk that was running comes back paused, at the step that it had got to" {
   tab = open_tab("/")
-  fail_well(tab)
+  prepare_the_wolf(tab)
   tab.click("Send Pip out")
   wait(4s)
   expect narration(tab) == "Pip came to the wood."
@@ -132,7 +134,7 @@ test "what Undo took back stays taken back" {
 
 test "a reload keeps a paused walk, but leaves a finished tale for the first that isn't won" {
   tab = open_tab("/")
-  fail_well(tab)
+  prepare_the_wolf(tab)
   press(tab, ["Send Pip out", "Pause", "Next", "Next"])
   tab.reload()
   wait(1m)
@@ -153,7 +155,7 @@ test "a reload keeps a paused walk, but leaves a finished tale for the first tha
 test "the first tale that isn't won also goes on from where it was left" {
   tab = open_tab("/")
   press(tab, ["Send Agnes out", "Walk on", "Tales", "The Stepping Stone"])
-  play(tab, "Walk on, Drop the key", "Walk on, Walk on, Bounce the bed to splinters")
+  win_the_stone(tab)
   tab.reload()
   expect tab.is_visible("Tale 1: The Wolf and the Toll") and heading(tab) == "Agnes at the wood"
 }
@@ -184,7 +186,7 @@ test "a tale is half told from its first move until it's finished or all taken b
   tab.click("Walk on")
   expect marked_tales(tab) == ["1. The Wolf and the Toll"]
   press(tab, ["Undo", "Drop the cheese", "Send Bruno out", "Drop the coin"])
-  press(tab, ["Send Pip out", "Skip to the end"])
+  watch_pip(tab)
   expect marked_tales(tab) == ["1. The Wolf and the Toll"]
   tab.click("Tell it again")
   expect marked_tales(tab) == []
@@ -192,8 +194,8 @@ test "a tale is half told from its first move until it's finished or all taken b
 
 test "a tale can be both won and half told" {
   tab = open_tab("/")
-  fail_well(tab)
-  press(tab, ["Send Pip out", "Skip to the end", "Tell it again", "Walk on", "Tales"])
+  win_the_wolf(tab)
+  press(tab, ["Tell it again", "Walk on", "Tales"])
   expect tab.texts(role(:button, "The Wolf and the Toll, won, half told"))
     == ["1. The Wolf and the Toll The Golden Bird is won · half told"]
 }
@@ -228,9 +230,9 @@ test "of two tabs on one tale, the last to act is saved, and neither moves the o
 
 test "two walks that run at once in different tabs are both kept" {
   (first, second) = (open_tab("/"), open_tab("/"))
-  fail_well(first)
+  prepare_the_wolf(first)
   press(second, ["Tales", "The Stepping Stone"])
-  send_elders(second, "Walk on, Drop the key", "Walk on, Walk on, Bounce the bed to splinters")
+  prepare_the_stone(second)
   for tab in [first, second] { tab.click("Send Pip out") }
   wait(4s)
   for tab in [first, second] { tab.reload() }
@@ -247,8 +249,7 @@ test "an open list keeps up with another tab" {
 
 test "a telling that the rules couldn't have produced is dropped, and nothing else is" {
   tab = open_tab("/")
-  fail_well(tab)
-  press(tab, ["Send Pip out", "Skip to the end"])
+  win_the_wolf(tab)
   make_agnes_a_stepping_stone(tab)
   make_six_moves_for_the_water(tab)
   saved = tab.stored(:local, "telling/harp") else panic("the telling wasn't saved")
@@ -308,9 +309,10 @@ test "if the browser won't save, tellings are kept for as long as the page is op
 
 test "a telling that was finished while the browser wouldn't save starts afresh" {
   tab = open_tab("/")
-  fail_well(tab)
+  prepare_the_wolf(tab)
   tab.set_storage_full(true)
-  press(tab, ["Send Pip out", "Skip to the end", "Next tale"])
+  watch_pip(tab)
+  tab.click("Next tale")
   expect marked_tales(tab) == []
   press(tab, ["Tales", css("dialog li:first-child button")])
   expect tab.is_visible("Tale 1: The Wolf and the Toll") and tab.is_visible("Send Agnes out")
@@ -341,8 +343,7 @@ test "a double click on Next tale doesn't throw away the ending that it opens" {
   press(tab, ["Tales", "The Stepping Stone"])
   play(tab, "Drop the key", "Drop the cheese")
   press(tab, ["Tales", "The Wolf and the Toll"])
-  fail_well(tab)
-  press(tab, ["Send Pip out", "Skip to the end"])
+  win_the_wolf(tab)
   tab.double_click("Next tale")
   expect heading(tab) == "That’s not how the story goes"
 }

@@ -2,10 +2,11 @@
 import test_tabs { BrowserTab, css, open_tab, wait }
 import ./fireside/book
 import ./rules/numbers { Number }
-import ./playing {
-  fail_well, fireside_title, heading, make_moves, offend_the_first_folk, open_fireside, play,
-  play_answer, press, saved_wins, tally, title, type_number, win_fireside,
+import ./testing/pressing {
+  make_moves, offend_the_first_folk, open_fireside, play, play_answer, press, type_number, win,
 }
+import ./testing/reading { fireside_title, heading, saved_wins, tally, title }
+import ./testing/tellings { win_the_wolf }
 
 with test_tabs
 
@@ -84,7 +85,7 @@ test "tales that share a prize share nothing else" {
   expect listed(tab, "button:has(.half-told) b") == ["2. The Stepping Stone"]
 
   tab.click("Undo")
-  play_answer(tab, 9)
+  play_answer(tab, book.tale(9))
   expect half_told(tab) == [entry(10)]
   press(tab, ["Tales", entry(10)])
   expect title(tab) == fireside_title(10) and tab.is_visible("Send Bruno out")
@@ -94,8 +95,8 @@ test "tales that share a prize share nothing else" {
 
 test "wins come from every tab, and a damaged telling costs nothing but itself" {
   (first, second) = (open_tab("/"), open_tab("/"))
-  win_fireside(first, 1)
-  win_fireside(second, 2)
+  win(first, book.tale(1))
+  win(second, book.tale(2))
   third = open_tab("/")
   expect counts(third)[0] == "2 of 300"
   press(third, ["Tales", "Short"])
@@ -205,11 +206,11 @@ test "a number that isn't a tale's gets a message, and changes nothing" {
 
 test "Next tale wraps round within a length, and a reload starts a finished tale afresh" {
   tab = open_tab("/")
-  win_fireside(tab, 300)
+  win(tab, book.tale(300))
   expect heading(tab) == "Happily ever after" and title(tab) == "{fireside_title(300)} won"
   press(tab, ["Next tale", "Send Agnes out"])
   expect title(tab) == "Fireside tale 1: The Heron and the Thrifty Troll"
-  play_answer(tab, 1)
+  play_answer(tab, book.tale(1))
   tab.reload()
   expect title(tab) == "{fireside_title(1)} won" and tab.is_visible("Send Agnes out")
   expect tally(tab) == ["0/7"] and saved_wins(tab) == ["won/1", "won/300"]
@@ -224,10 +225,10 @@ test "Next tale skips what's won, and with none left it's Choose a tale" {
     if number is not (350 | 420) { tab.store(:local, "won/{number}", "won") }
   }
 
-  win_fireside(tab, 420)
+  win(tab, book.tale(420))
   press(tab, ["Next tale", "Send Agnes out"])
   expect title(tab) == fireside_title(350)
-  play_answer(tab, 350)
+  play_answer(tab, book.tale(350))
   expect not tab.is_visible("Next tale")
   tab.click("Choose a tale")
   expect tab.is_visible("Nine hundred fireside tales")
@@ -235,8 +236,7 @@ test "Next tale skips what's won, and with none left it's Choose a tale" {
 
 test "only its own happy ending wins a tale" {
   tab = open_tab("/")
-  fail_well(tab)
-  press(tab, ["Send Pip out", "Skip to the end"])
+  win_the_wolf(tab)
 
   // This one is for the Golden Bird too.
   number = book.all_tales().first_where(tale => tale.prize == :bird)?.number else panic("no bird")
@@ -256,7 +256,7 @@ test "only its own happy ending wins a tale" {
 test "a fireside win isn't hailed as the last of the seven" {
   tab = open_tab("/")
   tab.store(:local, "prizes", `{"prizes":["bird","harp","crown","moon","egg","ring","water"]}`)
-  win_fireside(tab, 1)
+  win(tab, book.tale(1))
   expect tally(tab) == ["7/7"] and tab.has_text(css(".prompt"), "Two perfect failures.")
 }
 
@@ -281,9 +281,9 @@ test "each tab reloads into its own fireside tale, and a new tab opens the last 
 test "a win in another tab marks the heading, and leaves the stage alone" {
   (first, second) = (open_tab("/"), open_tab("/"))
   open_fireside(first, 1)
-  press(first, ["Send Agnes out"])
+  first.click("Send Agnes out")
   open_fireside(second, 1)
-  play_answer(second, 1)
+  play_answer(second, book.tale(1))
   expect title(first) == "{fireside_title(1)} won" and heading(first) == "Agnes at the meadow"
 }
 
@@ -292,7 +292,7 @@ test "if the browser won't save, fireside wins and tellings last as long as the 
   tab.set_storage_full(true)
   open_fireside(tab, 2)
   offend_the_first_folk(tab)
-  win_fireside(tab, 1)
+  win(tab, book.tale(1))
   expect title(tab) == "{fireside_title(1)} won"
   expect tab.is_visible("This win couldn’t be saved on this device.")
   tab.click("Next tale")

@@ -2,10 +2,10 @@
 import random
 import test_tabs { BrowserTab, css, open_tab, wait }
 import ./fireside/book
-import ./playing { open_fireside, press }
 import ./rules/tale { Tale }
 import ./rules/tales { tales }
-import ./words/story
+import ./testing/pressing { pick, presses_for }
+import ./testing/ways { walk_after }
 
 with test_tabs
 
@@ -20,40 +20,25 @@ fn all_that_is_said(tab: BrowserTab) -> List<Text> {
 // The seven, and then a fireside tale that has the same prize as the second.
 const playlist: List<Tale> = tales.map(tale => Tale { ..tale }) + [book.tale(601)]
 
-fn pick(tab: BrowserTab, index: Int) {
-  if playlist[index].number is some(number) {
-    open_fireside(tab, number)
-  } else {
-    press(tab, ["Tales", css("dialog ol li:nth-child({index + 1}) button")])
-  }
-}
-
 // The buttons that play a tale's answer, up to Pip's last step.
-fn presses_to_win(index: Int) -> List<Text> {
-  tale = playlist[index]
-  var telling = tale.begin(), labels: List<Text> = ["Send Agnes out"]
-  for move in tale.answer {
-    labels.push(story.command(move, telling.road[telling.at]))
-    telling.play(move)
-    if move is :blunder(_) { labels.push("Send {telling.elder?.title else "Pip"} out") }
-  }
-
-  labels + List.filled(tale.journey(telling).beats.size - 1, Text("Next"))
+fn presses_to_win(tale: Tale) -> List<Text> {
+  steps = List.filled(walk_after(tale, tale.answer).beats.size - 1, Text("Next"))
+  [Text("Send Agnes out")] + presses_for(tale, tale.answer).flat_map(labels => labels) + steps
 }
 
 test "a tale that's left after every step is just as if it had never been" {
   set_time_limit(120s)
   index = each(0..8)
   (stayer, rover) = (open_tab("/", browser: "stayer"), open_tab("/", browser: "rover"))
-  for tab in [stayer, rover] { pick(tab, index) }
+  for tab in [stayer, rover] { pick(tab, playlist[index]) }
 
-  for label in presses_to_win(index) {
+  for label in presses_to_win(playlist[index]) {
     for tab in [stayer, rover] { tab.click(label) }
     expected = all_that_is_said(stayer)
     rover.reload()
     expect all_that_is_said(rover) == expected
-    pick(rover, (index + 1) % 7)
-    pick(rover, index)
+    pick(rover, playlist[(index + 1) % 7])
+    pick(rover, playlist[index])
     expect all_that_is_said(rover) == expected
   }
 
@@ -76,16 +61,16 @@ test "whatever is pressed in two tales, each is as if it had a browser to itself
   (seed, pair) = each((1, [0, 1]), (2, [0, 1]), (3, [0, 1]), (4, [7, 1]))
   var dice = random.new(seed)
   stayers = [open_tab("/", browser: "first"), open_tab("/", browser: "second")]
-  for i, tab in stayers { pick(tab, pair[i]) }
+  for i, tab in stayers { pick(tab, playlist[pair[i]]) }
   rover = open_tab("/", browser: "rover")
-  pick(rover, pair[0])
+  pick(rover, playlist[pair[0]])
   var on = 0
   for _ in 0..50 {
     match dice.below(6) {
       0 => rover.reload()
       1 => {
         on = dice.below(2)
-        pick(rover, pair[on])
+        pick(rover, playlist[pair[on]])
       }
       else => {
         roll = dice.below(100)
@@ -97,7 +82,7 @@ test "whatever is pressed in two tales, each is as if it had a browser to itself
 
     // A finished tale would start afresh on being left, so it's begun again in both.
     if rover.is_visible("Happily ever after") {
-      for tab in [rover, stayers[on]] { pick(tab, pair[on]) }
+      for tab in [rover, stayers[on]] { pick(tab, playlist[pair[on]]) }
     }
   }
 }

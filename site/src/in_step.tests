@@ -1,10 +1,12 @@
 // That the page shows what the rules worked out, at every step of each tale's answer.
 import test_tabs { BrowserTab, css, open_tab }
-import ./playing { card, held_by, narration, press }
 import ./rules/elders { Telling }
 import ./rules/scene { Scene }
 import ./rules/tales { tales }
 import ./rules/things { Item }
+import ./testing/pressing { press, presses_for }
+import ./testing/reading { card, held_by, narration }
+import ./testing/ways { telling_after, walk_after }
 import ./words/facts { facts }
 import ./words/story
 
@@ -32,18 +34,17 @@ test "the buttons, the cards and the basket keep step with a tale from first to 
   tab = open_tab("/")
   press(tab, ["Tales", tale.title, "Send Agnes out"])
 
-  var telling = tale.begin()
-  for move in tale.answer {
-    expect_choices(tab, telling)
-    tab.click(story.command(move, telling.road[telling.at]))
-    telling.play(move)
-    expect_cards(tab, telling.road)
-    if move is :blunder(_) { tab.click("Send {telling.elder?.title else "Pip"} out") }
+  for made, labels in presses_for(tale, tale.answer) {
+    expect_choices(tab, telling_after(tale, tale.answer[..made]))
+    for label in labels {
+      tab.click(label)
+      expect_cards(tab, telling_after(tale, tale.answer[..made + 1]).road)
+    }
   }
 
   tab.click("Pause")
-  var road: List<Scene> = copy telling.road
-  for beat in tale.journey(telling).beats {
+  var road: List<Scene> = copy telling_after(tale, tale.answer).road
+  for beat in walk_after(tale, tale.answer).beats {
     road[beat.at] = beat.scene
     expect narration(tab) == story.tell_beat(beat)
     expect_cards(tab, road)

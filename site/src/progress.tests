@@ -1,6 +1,11 @@
 import random
 import test_tabs { BrowserTab, css, open_tab, wait }
-import ./playing { fail_well, make_moves, narration, play, press, saved_wins, tally, win_fireside }
+import ./fireside/book
+import ./testing/pressing { play, press, watch_pip, win }
+import ./testing/reading { narration, saved_wins, tally }
+import ./testing/tellings {
+  lose_the_wolf, prepare_the_wolf, stone_turns, win_the_stone, win_the_wolf,
+}
 
 with test_tabs
 
@@ -8,7 +13,7 @@ test "all seven tales can be won from the page, one after another" {
   tab = open_tab("/")
   for number, (agnes, bruno) in [
     ("Walk on, Call the wolf a lapdog", "Walk on, Walk on, Fling the coin at the troll"),
-    ("Walk on, Drop the key", "Walk on, Walk on, Bounce the bed to splinters"),
+    stone_turns,
     ("Laugh at the old woman’s shawl", "Walk on, Walk on, Shout up the giant’s nose"),
     (
       "Walk on, Criticize the witch’s baking",
@@ -39,11 +44,11 @@ test "all seven tales can be won from the page, one after another" {
 
 test "a prize is counted once, and a reload opens the first tale that isn't won" {
   tab = open_tab("/")
-  fail_well(tab)
+  prepare_the_wolf(tab)
   expect tally(tab) == ["0/7"]
-  press(tab, ["Send Pip out", "Skip to the end", "Tales", "The Wolf and the Toll, won"])
-  fail_well(tab)
-  press(tab, ["Send Pip out", "Skip to the end"])
+  watch_pip(tab)
+  press(tab, ["Tales", "The Wolf and the Toll, won"])
+  win_the_wolf(tab)
   tab.reload()
   expect tally(tab) == ["1/7"] and tab.is_visible("Tale 2: The Stepping Stone")
 }
@@ -60,7 +65,7 @@ test "a prize that cost an elder doesn't count" {
 
 test "changing tales in the middle of Pip's walk leaves nothing running" {
   tab = open_tab("/")
-  fail_well(tab)
+  prepare_the_wolf(tab)
   press(tab, ["Send Pip out", "Next", "Tales", "The Water of Life"])
   wait(1m)
   expect tab.is_visible("Send Agnes out") and tally(tab) == ["0/7"]
@@ -70,9 +75,9 @@ test "changing tales in the middle of Pip's walk leaves nothing running" {
 test "two tabs keep each other's prizes" {
   (first, second) = (open_tab("/"), open_tab("/"))
   press(second, ["Tales", "The Stepping Stone"])
-  fail_well(first)
-  play(second, "Walk on, Drop the key", "Walk on, Walk on, Bounce the bed to splinters")
-  press(first, ["Send Pip out", "Skip to the end"])
+  prepare_the_wolf(first)
+  win_the_stone(second)
+  watch_pip(first)
   expect tally(first) == ["2/7"] and tally(second) == ["2/7"]
 }
 
@@ -85,7 +90,7 @@ test "a save that can't be read starts from the first tale" {
 
 test "a walk that's watched earns its prize as the curtain falls, and not before" {
   tab = open_tab("/")
-  fail_well(tab)
+  prepare_the_wolf(tab)
   press(tab, ["Send Pip out", "Pause"])
   for _ in 0..8 { tab.click("Next") }
   expect narration(tab) == "Pip skipped over the bridge." and tally(tab) == ["0/7"]
@@ -96,16 +101,8 @@ test "a walk that's watched earns its prize as the curtain falls, and not before
 
 test "a walk that's cut short earns nothing" {
   tab = open_tab("/")
-  play(tab, "Drop the cheese", "Drop the coin")
+  lose_the_wolf(tab)
   expect tab.is_visible("That’s not how the story goes") and tally(tab) == ["0/7"]
-}
-
-fn win_the_wolf(tab: BrowserTab) {
-  play(tab, "Walk on, Call the wolf a lapdog", "Walk on, Walk on, Drop the coin")
-}
-
-fn win_the_stone(tab: BrowserTab) {
-  play(tab, "Walk on, Drop the key", "Walk on, Walk on, Bounce the bed to splinters")
 }
 
 fn has_notice(tab: BrowserTab) -> Bool { tab.screen().contains("be saved on this device") }
@@ -159,14 +156,6 @@ test "an older save keeps its prizes beside a new one, and winning one again nee
   expect tally(tab) == ["3/7"] and saved_wins(tab) == ["prizes", "won/harp"]
 }
 
-// The first three are of the seven, and the other two are short fireside tales.
-fn win(tab: BrowserTab, choice: Int) {
-  if choice >= 3 { return win_fireside(tab, choice) }
-  press(tab, ["Tales", css("dialog ol li:nth-child({choice + 1}) button"), "Send Agnes out"])
-  make_moves(tab, tales[choice], tales[choice].answer)
-  tab.click("Skip to the end")
-}
-
 fn expect_counted(tab: BrowserTab, won: Set<Int>) {
   of_the_seven = [0, 1, 2].filter(choice => won.has(choice))
   expect tally(tab) == ["{of_the_seven.size}/7"]
@@ -184,7 +173,9 @@ test "however storage fills and tabs take turns, a win is saved or gets a notice
   for _ in 0..10 {
     (at, choice, is_full) = (dice.below(2), dice.below(5), dice.below(3) > 0)
     tabs[at].set_storage_full(is_full)
-    win(tabs[at], choice)
+
+    // The first three choices are of the seven, and the other two are short fireside tales.
+    win(tabs[at], if choice < 3 { tales[choice] } else { book.tale(choice) })
     unsaved[at].push(choice)
     if not is_full {
       for earlier in replace(edit unsaved[at], []) { saved.add(earlier) }

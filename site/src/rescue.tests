@@ -1,21 +1,15 @@
 // What the page shows of the elders once Pip's walk is over.
 import test_tabs { BrowserTab, css, open_tab, wait }
-import ./playing {
-  card, drawn, fail_well, held_by, make_moves, narration, play, press, send_elders,
-}
 import ./rules/scene { Scene }
 import ./rules/tales { tales }
 import ./rules/things { Elder }
+import ./testing/pressing { make_moves, pick, play, press }
+import ./testing/reading { card, drawn, held_by, narration }
+import ./testing/tellings { lose_the_wolf, prepare_the_stone, prepare_the_wolf, win_the_stone }
 import ./testing/ways { playings, walk_after }
 import ./words/facts { facts }
 
 with test_tabs
-
-fn open_tale(title: Str) -> BrowserTab {
-  tab = open_tab("/")
-  press(tab, ["Tales", title])
-  tab
-}
 
 fn cast(tab: BrowserTab) -> List<List<Text>> { [held_by(tab, 1), held_by(tab, 2), held_by(tab, 3)] }
 
@@ -26,7 +20,7 @@ fn turn_to(tab: BrowserTab, place: Str) {
 
 test "the rescued leave Pip's basket, whether the walk is watched or skipped" {
   tab = open_tab("/")
-  fail_well(tab)
+  prepare_the_wolf(tab)
   tab.click("Send Pip out")
   if each(true, false) { wait(1m) } else { tab.click("Skip to the end") }
   expect cast(tab) == [["is rescued"], ["is rescued"], ["has an empty basket"]]
@@ -46,14 +40,16 @@ fn expect_no_stepping_stone(tab: BrowserTab) {
 }
 
 test "a river that Agnes has left has no stone" {
-  tab = open_tale("The Stepping Stone")
-  play(tab, "Walk on, Drop the key", "Walk on, Walk on, Bounce the bed to splinters")
+  tab = open_tab("/")
+  press(tab, ["Tales", "The Stepping Stone"])
+  win_the_stone(tab)
   expect_no_stepping_stone(tab)
 }
 
 test "the spells hold until Pip's last step is over, and the story remembers them" {
-  tab = open_tale("The Stepping Stone")
-  send_elders(tab, "Walk on, Drop the key", "Walk on, Walk on, Bounce the bed to splinters")
+  tab = open_tab("/")
+  press(tab, ["Tales", "The Stepping Stone"])
+  prepare_the_stone(tab)
   press(tab, ["Send Pip out", "Pause"])
   for _ in 0..9 { tab.click("Next") }
   expect narration(tab) == "The gate swung open for the key."
@@ -69,7 +65,8 @@ test "the spells hold until Pip's last step is over, and the story remembers the
 }
 
 test "a cave that both elders have left is dark again" {
-  tab = open_tale("My Sister, the Candle")
+  tab = open_tab("/")
+  press(tab, ["Tales", "My Sister, the Candle"])
   play(
     tab,
     "Walk on, Criticize the witch’s baking",
@@ -85,7 +82,8 @@ test "a cave that both elders have left is dark again" {
 }
 
 fn give_bruno_to_the_giant() -> BrowserTab {
-  tab = open_tale("One Goose Too Many")
+  tab = open_tab("/")
+  press(tab, ["Tales", "One Goose Too Many"])
   play(tab, "Walk on, Walk on, Walk on, Bounce the bed to splinters", "Kick the coop to pieces")
   tab
 }
@@ -106,7 +104,7 @@ test "a retelling finds a rescued elder back under the spell" {
 
 test "no spell is broken when Pip is stopped" {
   tab = open_tab("/")
-  play(tab, "Drop the cheese", "Drop the coin")
+  lose_the_wolf(tab)
   expect narration(tab).starts_with("The wolf asked so nicely")
   expect cast(tab) == [["is a goose"], ["is a goose"], ["cheese", "Agnes", "Bruno"]]
 }
@@ -116,7 +114,8 @@ test "no spell is broken when Pip is stopped" {
 test "however the prize is reached, the page shows all that Pip left but the rescued" {
   set_time_limit(120s)
   tale = tales[each(0..7)]
-  tab = open_tale(tale.title)
+  tab = open_tab("/")
+  pick(tab, tale)
   tab.set_frame_rate(4)
   tab.click("Send Agnes out")
   for moves in playings(tale.begin(), 2) {

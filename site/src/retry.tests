@@ -1,6 +1,7 @@
 // "Retry only Agnes", and sending Bruno out as before.
 import test_tabs { BrowserTab, css, open_tab }
-import ./playing { card, heading, held_by, marked_tales, open_fireside, play, press, tally }
+import ./testing/pressing { open_fireside, play, press, watch_pip }
+import ./testing/reading { card, heading, held_by, marked_tales, tally }
 
 with test_tabs
 
@@ -56,8 +57,6 @@ test "both unhappy endings have four buttons, which fit a phone" {
 }
 
 const as_before = "Send Bruno out as before"
-
-fn watch_pip(tab: BrowserTab) { press(tab, ["Send Pip out", "Skip to the end"]) }
 
 fn expect_nothing_remembered(tab: BrowserTab) { expect buttons(tab) == ["Undo", "Send Bruno out"] }
 

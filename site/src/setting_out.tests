@@ -1,6 +1,7 @@
 // That Pip's walk can be seen, wherever the page had been scrolled to.
 import test_tabs { BoundingBox, BrowserTab, becomes_true, css, open_tab, wait }
-import ./playing { fail_well, narration }
+import ./testing/reading { narration }
+import ./testing/tellings { prepare_the_wolf }
 
 with test_tabs
 
@@ -12,7 +13,7 @@ fn ready_to_send_pip(width: Int, height: Int) -> BrowserTab {
   tab = open_tab("/")
   tab.resize(width, height)
   tab.set_frame_rate(4)
-  fail_well(tab)
+  prepare_the_wolf(tab)
   tab
 }
 

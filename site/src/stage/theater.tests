@@ -1,5 +1,7 @@
 import test_tabs { BrowserTab, css, open_tab, wait }
-import ../playing { drawn, fail_well, narration, press }
+import ../testing/pressing { press, watch_pip }
+import ../testing/reading { drawn, narration }
+import ../testing/tellings { prepare_the_wolf }
 
 with test_tabs
 
@@ -7,7 +9,7 @@ fn turn(tab: BrowserTab) -> Text { tab.attribute(css(".tree"), "style") else "" 
 
 test "the tree turns a third of the way round for each stop" {
   tab = open_tab("/")
-  press(tab, ["Send Agnes out"])
+  tab.click("Send Agnes out")
   wait(2s)
   expect tab.count(css(".side")) == 1 and tab.count(css(".side.look-meadow")) == 1
   tab.click("Walk on")
@@ -49,7 +51,7 @@ test "the tree turns from home to the prize, and no further" {
 
 test "looking away from Pip pauses the walk" {
   tab = open_tab("/")
-  fail_well(tab)
+  prepare_the_wolf(tab)
   press(tab, ["Send Pip out", "Look at the River"])
   wait(1m)
   expect narration(tab) == "Pip came to the meadow." and tab.is_visible("Play")
@@ -72,11 +74,11 @@ test "the stage shows what each failure leaves behind" {
 test "home empties as the three set out, and they all meet at the prize" {
   tab = open_tab("/")
   expect drawn(tab, "[data-sibling]") == 3
-  fail_well(tab)
+  prepare_the_wolf(tab)
   for _ in 0..3 { tab.click("Turn the tree back") }
   wait(3s)
   expect drawn(tab, "[data-sibling]") == 1 and drawn(tab, "[data-sibling=Pip]") == 1
-  press(tab, ["Send Pip out", "Skip to the end"])
+  watch_pip(tab)
   wait(3s)
   expect drawn(tab, ".look-prize [data-sibling]") == 3 and drawn(tab, "[data-traveler]") == 0
   expect drawn(tab, ".confetti") == 1
@@ -93,7 +95,7 @@ test "the longest road fits a phone" {
 
 test "the coin is seen going from the road to Pip, and then to the troll" {
   tab = open_tab("/")
-  fail_well(tab)
+  prepare_the_wolf(tab)
   press(tab, ["Send Pip out", "Pause", "Next", "Next", "Next", "Next", "Next", "Next"])
   expect narration(tab) == "Pip picked up a coin and Bruno the goat."
   expect drawn(tab, ".off-the-ground svg") == 2

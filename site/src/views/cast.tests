@@ -1,5 +1,6 @@
 import test_tabs { open_tab }
-import ../playing { held_by, press }
+import ../testing/pressing { press }
+import ../testing/reading { held_by }
 
 test "the cast shows who holds what, from first to last" with test_tabs {
   tab = open_tab("/")

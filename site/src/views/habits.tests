@@ -1,7 +1,7 @@
 import test_tabs { css, open_tab }
-import ../playing { press }
 import ../rules/habits { Habit }
 import ../rules/tales { tales }
+import ../testing/pressing { press }
 
 // The proofs say what each habit does. This is what the player has to be told that it does.
 table promise(habit: Habit) -> Str {

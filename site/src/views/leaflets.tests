@@ -1,5 +1,7 @@
 import test_tabs { css, open_tab, wait }
-import ../playing { fail_well, narration, play, press }
+import ../testing/pressing { play, press }
+import ../testing/reading { narration }
+import ../testing/tellings { prepare_the_wolf }
 
 with test_tabs
 
@@ -41,7 +43,7 @@ test "the hints don't rule out a win in which Bruno gets through the cave" {
 
 test "the storybook tells only what has happened" {
   tab = open_tab("/")
-  fail_well(tab)
+  prepare_the_wolf(tab)
   press(tab, ["Send Pip out", "Next", "Story"])
   expect tab.texts(css(".storybook p"))[2..]
     == ["Pip came to the meadow. Pip walked on.", "The rest is still to be told."]
@@ -51,7 +53,7 @@ test "the storybook tells only what has happened" {
 
 test "Pip waits while the rules are being read" {
   tab = open_tab("/")
-  fail_well(tab)
+  prepare_the_wolf(tab)
   press(tab, ["Send Pip out", "Rules"])
   wait(1m)
   tab.press("escape")

@@ -1,9 +1,11 @@
 import test_tabs { BoundingBox, BrowserTab, css, open_tab, wait }
 import ../fireside/book
-import ../playing { fail_well, make_moves, narration, open_fireside, play, press, send_elders }
 import ../rules/elders { Move }
 import ../rules/tale { Tale }
 import ../rules/tales { tales }
+import ../testing/pressing { make_moves, pick, send_elders }
+import ../testing/reading { narration }
+import ../testing/tellings { lose_the_wolf, prepare_the_wolf }
 import ../testing/ways { playings, walk_after }
 
 with test_tabs
@@ -31,7 +33,7 @@ test "pressing Next once too often doesn't throw away the ending" {
 
 test "pressing Pause just as the curtain falls doesn't throw away the ending" {
   tab = open_tab("/")
-  fail_well(tab)
+  prepare_the_wolf(tab)
   tab.click("Send Pip out")
   for _ in 0..8 { tab.click("Next") }
   expect narration(tab) == "Pip skipped over the bridge."
@@ -56,16 +58,6 @@ fn fullest_walks(tale: Tale) -> List<List<Move>> {
   })
 }
 
-fn open_at_agnes(tab: BrowserTab, tale: Tale) {
-  if tale.number is some(number) {
-    open_fireside(tab, number)
-  } else {
-    press(tab, ["Tales", tale.title])
-  }
-
-  tab.click("Send Agnes out")
-}
-
 // The curtain falls with no warning, and none of its choices can be undone.
 test "no button at the curtain is where one was during Pip's walk" {
   set_time_limit(5m)
@@ -76,7 +68,8 @@ test "no button at the curtain is where one was during Pip's walk" {
   tab = open_tab("/")
   tab.resize(width, height)
   tab.set_frame_rate(4)
-  open_at_agnes(tab, tale)
+  pick(tab, tale)
+  tab.click("Send Agnes out")
   for moves in fullest_walks(tale) {
     make_moves(tab, tale, moves)
     tab.click("Pause")
@@ -112,7 +105,7 @@ fn expect_ending_fits(tab: BrowserTab, width: Int, height: Int) {
 test "two geese and four buttons fit their card on a tablet" {
   tab = open_tab("/")
   tab.set_frame_rate(4)
-  play(tab, "Drop the cheese", "Drop the coin")
+  lose_the_wolf(tab)
   for (width, height) in [
     (1024, 768), (1180, 820), (1280, 900), (1366, 1024), (960, 1000), (320, 640),
   ] {
@@ -128,7 +121,8 @@ test "every kind of ending fits a window of any shape" {
   tale: Tale = each(tales[5], book.tale(881))
   tab = open_tab("/")
   tab.set_reduced_motion(true)
-  open_at_agnes(tab, tale)
+  pick(tab, tale)
+  tab.click("Send Agnes out")
   for moves in fullest_walks(tale) {
     make_moves(tab, tale, moves)
     tab.click("Skip to the end")
