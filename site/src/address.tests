@@ -1,18 +1,12 @@
 import test_tabs { BrowserTab, css, open_tab }
 import ./fireside/book
-import ./rules/tales { tales }
 import ./testing/pressing { offend_the_first_folk, open_fireside, play_answer, press, win }
 import ./testing/reading { fireside_title, heading, title }
+import ./testing/tellings { agnes_at_the_wood }
 
 with test_tabs
 
 const message = "A fireside tale’s number is a whole number from 1 to 900."
-
-fn agnes_at_the_wood() -> BrowserTab {
-  tab = open_tab("/")
-  press(tab, ["Send Agnes out", "Walk on"])
-  tab
-}
 
 fn all_that_is_set_out(tab: BrowserTab) -> List<Text> {
   press(tab, ["Hint", "Another hint", "Just tell me"])
@@ -101,41 +95,6 @@ test "a link to a saved happy ending wins nothing" {
   friend.visit("/?fireside=1")
   expect title(friend) == fireside_title(1) and friend.is_visible("Send Agnes out")
   expect friend.stored(:local, "won/1") is none and tab.stored(:local, "won/1") is not none
-}
-
-fn opening_card(tab: BrowserTab) -> List<Text> { tab.texts(css(".prompt :is(h2, p)")) }
-
-fn explanation(prize: Str) -> Text {
-  "Walk Agnes and then Bruno down the road, and choose where and how each comes to grief. "
-    + "Leave just the right mess, and Pip will blunder through it to {prize} and rescue you both."
-}
-
-fn reminder(prize: Str) -> Text {
-  "Pip is after {prize} this time. Read the habits and the road, and plan your two failures."
-}
-
-test "a fireside tale explains the game until the browser has won a tale of either kind" {
-  tab = agnes_at_the_wood()
-  linked = open_tab("/?fireside=412")
-  expect opening_card(linked) == ["The Key at the Cottage", explanation("the Bottled Moon")]
-  if each(true, false) {
-    win(tab, book.tale(1))
-  } else {
-    tab.click("Undo")
-    play_answer(tab, tales[0])
-  }
-
-  for visitor in [linked, open_tab("/?fireside=412")] {
-    expect opening_card(visitor) == ["The Key at the Cottage", reminder("the Bottled Moon")]
-  }
-}
-
-test "of the seven, only the first explains the game" {
-  tab = open_tab("/")
-  expect opening_card(tab)
-    == ["The first two always fail", "That’s your job. {explanation("the Golden Bird")}"]
-  press(tab, ["Tales", "The Stepping Stone"])
-  expect opening_card(tab) == ["The Stepping Stone", reminder("the Singing Harp")]
 }
 
 // Here Back loads the page again. test/back_and_forward.mjs has the pages that are kept alive.

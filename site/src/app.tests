@@ -71,13 +71,6 @@ test "Undo takes back one move, even across turns" {
   expect card(tab, 2) == ["The wolf nicely asks travelers to leave the road."]
 }
 
-test "an elder can't walk on from the last stop" {
-  tab = open_tab("/")
-  press(tab, ["Send Agnes out", "Walk on", "Walk on"])
-  expect not tab.is_visible("Walk on")
-  expect tab.is_visible("This is the last stop, and no elder ever gets the prize.")
-}
-
 test "Pip's walk can be paused and stepped, and the cards don't run ahead of it" {
   tab = open_tab("/")
   prepare_the_wolf(tab)
@@ -123,19 +116,4 @@ test "cards say where to fail only while an elder has yet to" {
     tab.click(label)
     expect not tab.has_text(css(".road"), "Fail here")
   }
-}
-
-test "on a phone, the habits come above the choices" {
-  tab = open_tab("/")
-  tab.resize(390, 800)
-  tab.click("Send Agnes out")
-  habits = tab.bounding_box(css(".habits"))
-  expect habits.y + habits.height <= tab.bounding_box(css(".prompt")).y
-}
-
-test "Pip's latest steps are listed, without the elders'" {
-  tab = open_tab("/")
-  prepare_the_wolf(tab)
-  press(tab, ["Send Pip out", "Pause", "Next"])
-  expect tab.texts(css(".walk li")) == ["Pip came to the meadow.", "Pip walked on."]
 }

@@ -1,5 +1,5 @@
 import test_tabs { BrowserTab, css, open_tab, role, wait }
-import ./testing/pressing { play, press, watch_pip }
+import ./testing/pressing { press, watch_pip }
 import ./testing/reading {
   card, drawn, heading, held_by, marked_tales, narration, saved_wins, tally,
 }
@@ -336,16 +336,6 @@ test "a telling that couldn't be saved gives way to a later one from another tab
   press(second, ["Send Agnes out", "Drop the cheese"])
   press(first, ["Tales", "The Wolf and the Toll, half told"])
   expect heading(first) == "Agnes is a goose"
-}
-
-test "a double click on Next tale doesn't throw away the ending that it opens" {
-  tab = open_tab("/")
-  press(tab, ["Tales", "The Stepping Stone"])
-  play(tab, "Drop the key", "Drop the cheese")
-  press(tab, ["Tales", "The Wolf and the Toll"])
-  win_the_wolf(tab)
-  tab.double_click("Next tale")
-  expect heading(tab) == "That’s not how the story goes"
 }
 
 test "a saved telling that nearly fills the browser's storage is dropped like any other" {

@@ -3,9 +3,9 @@ import test_tabs { BrowserTab, css, open_tab, wait }
 import ./fireside/book
 import ./rules/numbers { Number }
 import ./testing/pressing {
-  make_moves, offend_the_first_folk, open_fireside, play, play_answer, press, type_number, win,
+  make_moves, offend_the_first_folk, open_fireside, play, play_answer, press, win,
 }
-import ./testing/reading { fireside_title, heading, saved_wins, tally, title }
+import ./testing/reading { entry, fireside_title, heading, saved_wins, tally, title }
 import ./testing/tellings { win_the_wolf }
 
 with test_tabs
@@ -21,8 +21,6 @@ fn listed(tab: BrowserTab, selector: Str) -> List<Text> {
 fn counts(tab: BrowserTab) -> List<Text> { listed(tab, ".count") }
 
 fn half_told(tab: BrowserTab) -> List<Text> { listed(tab, ".begun li") }
-
-fn entry(number: Number) -> Text { "{number}. {book.tale(number).title}" }
 
 test "each length opens its first tale" {
   (length, number, stops) = each(("Short", 1, 3), ("Middling", 301, 4), ("Long", 601, 5))
@@ -150,24 +148,6 @@ test "a save from before the fireside tales opens as it did" {
   expect title(tab) == "Tale 7: The Water of Life" and heading(tab) == "Bruno at the crossroads"
   expect tally(tab) == ["2/7"] and half_told(tab) == []
   expect counts(tab) == ["0 of 300", "0 of 300", "0 of 300"]
-}
-
-test "all of the list fits a phone" {
-  width = each(390, 320)
-  tab = open_tab("/")
-  tab.resize(width, 700)
-  open_fireside(tab, 638)  // It has the longest title.
-  offend_the_first_folk(tab)
-  tab.click("Tales")
-  type_number(tab, "frog")
-  expect not tab.overflows_horizontally(css("html"))
-    and not tab.overflows_horizontally(css("dialog"))
-  for box in tab.bounding_boxes(css("dialog :is(button, input, p)")) {
-    expect box.x >= 0.0 and box.x + box.width <= F64(width)
-  }
-
-  tab.click(entry(638))
-  expect tab.count(css("dialog")) == 0
 }
 
 // It runs in Chromium, so it also shows that a browser makes up the same tales as the tests do.

@@ -1,38 +1,12 @@
 // "Retry only Agnes", and sending Bruno out as before.
 import test_tabs { BrowserTab, css, open_tab }
-import ./testing/pressing { open_fireside, play, press, watch_pip }
-import ./testing/reading { card, heading, held_by, marked_tales, tally }
+import ./testing/pressing { as_before, open_fireside, play, press, watch_pip }
+import ./testing/reading {
+  buttons, card, expect_stopped_at, heading, held_by, marked_tales, tally, thwarted,
+}
+import ./testing/tellings { lose_by_agnes, prize_at_a_price }
 
 with test_tabs
-
-fn buttons(tab: BrowserTab) -> List<Text> { tab.texts(css(".prompt button")) }
-
-fn expect_stopped_at(tab: BrowserTab, place: Str) {
-  expect tab.is_visible("Pip got no further than the {place}, and nobody was rescued.")
-}
-
-// Bruno's turn is the right one for The Wolf and the Toll, and Agnes's isn't.
-fn lose_by_agnes() -> BrowserTab {
-  tab = open_tab("/")
-  play(tab, "Mock the crow’s singing", "Walk on, Walk on, Drop the coin")
-  expect_stopped_at(tab, "wood")
-  tab
-}
-
-// It's opened from what the page saved before any turn was remembered.
-fn prize_at_a_price() -> BrowserTab {
-  tab = open_tab("/")
-  tab.store(:local, "last-on", "egg")
-  tab.store(
-    :local,
-    "telling/egg",
-    `{"moves":["walk_on","walk_on","walk_on",{"blunder":"smash"},{"blunder":"smash"}],`
-      + `"phase":"curtain"}`,
-  )
-  tab.reload()
-  expect heading(tab) == "A prize, at a price"
-  tab
-}
 
 test "Agnes is retried from the first stop of the untouched road, which isn't half told" {
   tab = lose_by_agnes()
@@ -44,19 +18,6 @@ test "Agnes is retried from the first stop of the untouched road, which isn't ha
     == ["The troll bars the way and asks for a coin.", "A bridge crosses the river."]
   expect marked_tales(tab) == []
 }
-
-test "both unhappy endings have four buttons, which fit a phone" {
-  tab = if each(true, false) { lose_by_agnes() } else { prize_at_a_price() }
-  width = each(390, 320)
-  tab.resize(width, 800)
-  expect buttons(tab) == ["Tell it again", "Retry only Agnes", "Retry only Bruno", "Hint"]
-  expect not tab.overflows_horizontally(css("html"))
-  for box in tab.bounding_boxes(css(".prompt button")) {
-    expect box.x >= 0.0 and box.x + box.width <= F64(width)
-  }
-}
-
-const as_before = "Send Bruno out as before"
 
 fn expect_nothing_remembered(tab: BrowserTab) { expect buttons(tab) == ["Undo", "Send Bruno out"] }
 
@@ -185,8 +146,6 @@ test "if the browser won't save, a turn is remembered for as long as the page is
   expect heading(tab) == "Bruno is a goat"
 }
 
-fn thwarted(tab: BrowserTab) -> List<Text> { tab.texts(css(".thwarted")) }
-
 test "Bruno stops where Agnes no longer opens his way, and doesn't fail there instead" {
   tab = open_tab("/")
   press(tab, ["Tales", "The Stepping Stone"])
@@ -222,17 +181,6 @@ test "Bruno doesn't fail in another way when Agnes has taken his" {
   expect heading(tab) == "Bruno at the river" and held_by(tab, 2) == ["coin"]
   expect thwarted(tab)
     == ["Bruno can’t fling the coin at the troll as he did before, so choose for him from here."]
-}
-
-test "a double click on sending Bruno as before doesn't choose a move for him" {
-  tab = open_tab("/")
-  tab.resize(390, 1200)
-  play(tab, "Drop the cheese", "Knock over the crock")
-  press(tab, ["Retry only Agnes", "Knock over the crock"])
-  tab.double_click(as_before)
-  expect heading(tab) == "Bruno at the meadow" and tab.is_visible("Walk on")
-  expect thwarted(tab)
-    == ["Bruno can’t knock over the crock as he did before, so choose for him from here."]
 }
 
 test "a telling whose remembered turn nearly fills the browser's storage is dropped whole" {

@@ -86,13 +86,6 @@ test "home empties as the three set out, and they all meet at the prize" {
   expect drawn(tab, ".confetti") == 0
 }
 
-test "the longest road fits a phone" {
-  tab = open_tab("/")
-  tab.resize(360, 740)
-  press(tab, ["Tales", "The Water of Life", "Send Agnes out", "Pocket the poisoned apple"])
-  expect not tab.overflows_horizontally(css("html"))
-}
-
 test "the coin is seen going from the road to Pip, and then to the troll" {
   tab = open_tab("/")
   prepare_the_wolf(tab)

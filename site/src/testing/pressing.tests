@@ -75,3 +75,5 @@ pub fn win(tab: BrowserTab, tale: Tale) {
   tab.click("Send Agnes out")
   play_answer(tab, tale)
 }
+
+pub const as_before = "Send Bruno out as before"

@@ -40,3 +40,14 @@ pub fn marked_tales(tab: BrowserTab) -> List<Text> {
 pub fn saved_wins(tab: BrowserTab) -> List<Text> {
   tab.stored_keys(:local).filter(key => key == "prizes" or key.starts_with("won/"))
 }
+
+pub fn expect_stopped_at(tab: BrowserTab, place: Str) {
+  expect tab.is_visible("Pip got no further than the {place}, and nobody was rescued.")
+}
+
+pub fn buttons(tab: BrowserTab) -> List<Text> { tab.texts(css(".prompt button")) }
+
+pub fn thwarted(tab: BrowserTab) -> List<Text> { tab.texts(css(".thwarted")) }
+
+// How the list of tales names a half-told fireside tale.
+pub fn entry(number: Number) -> Text { "{number}. {book.tale(number).title}" }

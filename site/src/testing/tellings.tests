@@ -1,8 +1,10 @@
-// The tellings that many page tests start from, with their buttons written out by hand. Each needs
-// its tale to be on, at the opening card. To prepare one leaves Pip ready to set out and win.
-import test_tabs { BrowserTab }
-import ./pressing { play, send_elders, watch_pip }
+// The tellings that many page tests start from, with their buttons written out by hand.
+import test_tabs { BrowserTab, open_tab }
+import ./pressing { play, press, send_elders, watch_pip }
+import ./reading { expect_stopped_at, heading }
 
+// Those that are named for a tale need it to be on, at its opening card. To prepare one leaves Pip
+// ready to set out and win.
 pub fn prepare_the_wolf(tab: BrowserTab) {
   send_elders(tab, "Walk on, Call the wolf a lapdog", "Walk on, Walk on, Drop the coin")
 }
@@ -22,4 +24,41 @@ pub fn prepare_the_stone(tab: BrowserTab) { send_elders(tab, stone_turns.0, ston
 pub fn win_the_stone(tab: BrowserTab) {
   prepare_the_stone(tab)
   watch_pip(tab)
+}
+
+// Bruno's turn is the right one for The Wolf and the Toll, and Agnes's isn't.
+pub fn lose_by_agnes() -> BrowserTab {
+  tab = open_tab("/")
+  play(tab, "Mock the crow’s singing", "Walk on, Walk on, Drop the coin")
+  expect_stopped_at(tab, "wood")
+  tab
+}
+
+// It's opened from what the page saved before any turn was remembered.
+pub fn prize_at_a_price() -> BrowserTab {
+  tab = open_tab("/")
+  tab.store(:local, "last-on", "egg")
+  tab.store(
+    :local,
+    "telling/egg",
+    `{"moves":["walk_on","walk_on","walk_on",{"blunder":"smash"},{"blunder":"smash"}],`
+      + `"phase":"curtain"}`,
+  )
+  tab.reload()
+  expect heading(tab) == "A prize, at a price"
+  tab
+}
+
+pub fn ready_to_send_pip(width: Int, height: Int) -> BrowserTab {
+  tab = open_tab("/")
+  tab.resize(width, height)
+  tab.set_frame_rate(4)
+  prepare_the_wolf(tab)
+  tab
+}
+
+pub fn agnes_at_the_wood() -> BrowserTab {
+  tab = open_tab("/")
+  press(tab, ["Send Agnes out", "Walk on"])
+  tab
 }

@@ -27,3 +27,18 @@ pub fn walk_after(tale: Tale, moves: [Move]) -> Journey { tale.journey(telling_a
 
 // Where and how each elder fails, whatever they pocketed on the way.
 pub fn pair(moves: [Move]) -> List<Move> { moves.filter(move => move is not :pocket(_)) }
+
+// For each kind of ending, the way to it on which Pip carries the most. A full basket takes more
+// room, and so moves the prompter's card the furthest.
+pub fn fullest_walks(tale: Tale) -> List<List<Move>> {
+  walks = playings(tale.begin(), 2).map(moves => (moves, walk_after(tale, moves)))
+  by_ending = [
+    walks.filter(((_, walk)) => walk.ending == :all_home),
+    walks.filter(((_, walk)) => walk.ending is :prize_without(_)),
+    walks.filter(((_, walk)) => walk.ending is :stopped(_)),
+  ]
+
+  by_ending.filter_map(alike => {
+    alike.max_by(((_, walk)) => walk.beats.map(beat => beat.basket.size).max() else 0)?.0
+  })
+}
