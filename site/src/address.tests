@@ -85,18 +85,6 @@ test "a link works in a browser that won't save" {
   expect title(tab) == fireside_title(412)
 }
 
-test "a link to a saved happy ending wins nothing" {
-  tab = open_tab("/")
-  win(tab, book.tale(1))
-  finished = tab.stored(:local, "telling/1") else panic("the telling wasn't saved")
-
-  friend = open_tab("/", browser: "friend")
-  friend.store(:local, "telling/1", finished)
-  friend.visit("/?fireside=1")
-  expect title(friend) == fireside_title(1) and friend.is_visible("Send Agnes out")
-  expect friend.stored(:local, "won/1") is none and tab.stored(:local, "won/1") is not none
-}
-
 // Here Back loads the page again. test/back_and_forward.mjs has the pages that are kept alive.
 test "going back to a link changes no saved telling" {
   tab = open_tab("/")

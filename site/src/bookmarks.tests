@@ -1,27 +1,19 @@
 import test_tabs { BrowserTab, css, open_tab, role, wait }
-import ./testing/pressing { press, watch_pip }
+import ./fireside/book
+import ./testing/pressing { offend_the_first_folk, open_fireside, play_answer, press, watch_pip }
 import ./testing/reading {
-  card, drawn, heading, held_by, marked_tales, narration, saved_wins, tally,
+  card, counts, drawn, entry, fireside_title, half_told_entries, heading, held_by, in_the_list,
+  marked_tales, narration, tally, title,
 }
 import ./testing/tellings {
-  lose_the_wolf, prepare_the_stone, prepare_the_wolf, win_the_stone, win_the_wolf,
+  lose_the_wolf, make_agnes_a_stepping_stone, make_six_moves_for_the_water, prepare_the_stone,
+  prepare_the_wolf, win_the_stone, win_the_wolf,
 }
 
 with test_tabs
 
 fn is_anything_lying_at(tab: BrowserTab, stop: Int) -> Bool {
   card(tab, stop).any(line => line.starts_with("Lying here"))
-}
-
-fn make_six_moves_for_the_water(tab: BrowserTab) {
-  press(tab, ["Tales", "The Water of Life", "Send Agnes out", "Pocket the poisoned apple"])
-  press(tab, [
-    "Pocket the coin", "Walk on", "Walk on", "Drop the coin", "Send Bruno out", "Walk on",
-  ])
-}
-
-fn make_agnes_a_stepping_stone(tab: BrowserTab) {
-  press(tab, ["Tales", "The Stepping Stone", "Send Agnes out", "Walk on", "Drop the key"])
 }
 
 test "each tale goes on from where it was left" {
@@ -269,30 +261,6 @@ test "the tale that was on starts afresh if its telling can't be read" {
   expect tab.is_visible("Tale 7: The Water of Life") and tab.is_visible("Send Agnes out")
 }
 
-test "a saved telling earns no prize by being opened, even at or just short of the happy ending" {
-  (phase, expected) =
-    each((`"curtain"`, "The first two always fail"), (`{"watching":8}`, "Pip walks alone"))
-
-  tab = open_tab("/")
-  moves =
-    `["walk_on",{"blunder":"offend"},"walk_on","walk_on",{"blunder":{"drop":{"thing":"coin"}}}]`
-  tab.store(:local, "telling/bird", `{"moves":` + moves + `,"phase":` + phase + "}")
-  tab.reload()
-  wait(1m)
-  expect heading(tab) == expected
-  press(tab, ["Tales", "The Stepping Stone", "Tales", css("dialog li:first-child button")])
-  wait(1m)
-  expect heading(tab) == expected and saved_wins(tab) == []
-}
-
-test "prizes that were saved before tellings were kept still count" {
-  tab = open_tab("/")
-  tab.store(:local, "prizes", `{"prizes":["bird","harp"]}`)
-  tab.reload()
-  expect tally(tab) == ["2/7"] and tab.is_visible("Tale 3: A Sympathetic Ear")
-  expect marked_tales(tab) == []
-}
-
 test "if the browser won't save, tellings are kept for as long as the page is open" {
   tab = open_tab("/")
   press(tab, ["Send Agnes out", "Walk on"])
@@ -344,4 +312,60 @@ test "a saved telling that nearly fills the browser's storage is dropped like an
   tab.store(:local, "telling/bird", `{"phase":"choosing","moves":[` + moves + `"walk_on"]}`)
   tab.reload()
   expect tab.is_visible("Send Agnes out") and marked_tales(tab) == []
+}
+
+test "tales that share a prize share nothing else" {
+  expect book.tale(9).prize == :harp and book.tale(10).prize == :harp
+  tab = open_tab("/")
+  press(tab, ["Tales", "The Stepping Stone", "Send Agnes out", "Walk on", "Drop the key"])
+  open_fireside(tab, 10)
+  offend_the_first_folk(tab)
+  open_fireside(tab, 9)
+  offend_the_first_folk(tab)
+  tab.reload()
+  expect title(tab) == fireside_title(9) and tab.is_visible("Send Bruno out")
+  expect half_told_entries(tab) == [entry(9), entry(10)]
+  expect in_the_list(tab, "button:has(.half-told) b") == ["2. The Stepping Stone"]
+
+  tab.click("Undo")
+  play_answer(tab, book.tale(9))
+  expect half_told_entries(tab) == [entry(10)]
+  press(tab, ["Tales", entry(10)])
+  expect title(tab) == fireside_title(10) and tab.is_visible("Send Bruno out")
+  press(tab, ["Tales", "The Stepping Stone, half told"])
+  expect heading(tab) == "Agnes is a stone" and tally(tab) == ["0/7"]
+}
+
+test "a save from before the fireside tales opens as it did" {
+  tab = open_tab("/")
+  tab.store(:local, "prizes", `{"prizes":["bird","harp"]}`)
+  tab.store(:local, "last-on", "water")
+  tab.store(
+    :local,
+    "telling/water",
+    `{"moves":[{"pocket":{"thing":"apple"}},{"pocket":{"thing":"coin"}},"walk_on","walk_on",`
+      + `{"blunder":{"drop":{"thing":"coin"}}},"walk_on"],"phase":"choosing"}`,
+  )
+  tab.reload()
+  expect title(tab) == "Tale 7: The Water of Life" and heading(tab) == "Bruno at the crossroads"
+  expect tally(tab) == ["2/7"] and half_told_entries(tab) == []
+  expect counts(tab) == ["0 of 300", "0 of 300", "0 of 300"]
+}
+
+test "typing the number of the tale that's on only closes the list" {
+  tab = open_tab("/")
+  open_fireside(tab, 1)
+  press(tab, ["Send Agnes out", "Walk on", "Look at the Cave"])
+  open_fireside(tab, 1)
+  expect heading(tab) == "Agnes at the cottage" and tab.texts(css(".in-view h3")) == ["3. Cave"]
+}
+
+test "each tab reloads into its own fireside tale, and a new tab opens the last that was played" {
+  (first, second) = (open_tab("/"), open_tab("/"))
+  open_fireside(first, 1)
+  open_fireside(second, 2)
+  first.reload()
+  expect title(first) == fireside_title(1) and title(open_tab("/")) == fireside_title(2)
+  offend_the_first_folk(first)
+  expect heading(open_tab("/")) == "Agnes is a goose"
 }

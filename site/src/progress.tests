@@ -1,8 +1,14 @@
 import random
 import test_tabs { BrowserTab, css, open_tab, wait }
 import ./fireside/book
-import ./testing/pressing { play, press, watch_pip, win }
-import ./testing/reading { narration, saved_wins, tally }
+import ./rules/numbers { Number }
+import ./testing/pressing {
+  make_moves, offend_the_first_folk, open_fireside, play, play_answer, press, watch_pip, win,
+}
+import ./testing/reading {
+  counts, entry, fireside_title, half_told_entries, heading, in_the_list, marked_tales, narration,
+  saved_wins, tally, title,
+}
 import ./testing/tellings {
   lose_the_wolf, prepare_the_wolf, stone_turns, win_the_stone, win_the_wolf,
 }
@@ -193,4 +199,154 @@ test "however storage fills and tabs take turns, a win is saved or gets a notice
       expect_counted(tab, won)
     }
   }
+}
+
+test "prizes that were saved before tellings were kept still count" {
+  tab = open_tab("/")
+  tab.store(:local, "prizes", `{"prizes":["bird","harp"]}`)
+  tab.reload()
+  expect tally(tab) == ["2/7"] and tab.is_visible("Tale 3: A Sympathetic Ear")
+  expect marked_tales(tab) == []
+}
+
+test "a saved telling earns no prize by being opened, even at or just short of the happy ending" {
+  (phase, expected) =
+    each((`"curtain"`, "The first two always fail"), (`{"watching":8}`, "Pip walks alone"))
+
+  tab = open_tab("/")
+  moves =
+    `["walk_on",{"blunder":"offend"},"walk_on","walk_on",{"blunder":{"drop":{"thing":"coin"}}}]`
+  tab.store(:local, "telling/bird", `{"moves":` + moves + `,"phase":` + phase + "}")
+  tab.reload()
+  wait(1m)
+  expect heading(tab) == expected
+  press(tab, ["Tales", "The Stepping Stone", "Tales", css("dialog li:first-child button")])
+  wait(1m)
+  expect heading(tab) == expected and saved_wins(tab) == []
+}
+
+test "a link to a saved happy ending wins nothing" {
+  tab = open_tab("/")
+  win(tab, book.tale(1))
+  finished = tab.stored(:local, "telling/1") else panic("the telling wasn't saved")
+
+  friend = open_tab("/", browser: "friend")
+  friend.store(:local, "telling/1", finished)
+  friend.visit("/?fireside=1")
+  expect title(friend) == fireside_title(1) and friend.is_visible("Send Agnes out")
+  expect friend.stored(:local, "won/1") is none and tab.stored(:local, "won/1") is not none
+}
+
+test "the hint's answer wins a Long tale, which is counted once, and apart from the seven" {
+  tab = open_tab("/")
+  press(tab, ["Tales", "Long", "Hint", "Another hint", "Just tell me"])
+  expect tab.texts(css(".hint")) == [
+    "On the untouched road, Pip would be stopped at the wood, by going off with the witch.",
+    "In one telling that works, Agnes fails at the wood.",
+  ]
+  expect tab.texts(css(".answer li")).map(line => Text(line.cut('.').0)) == [
+    "Agnes criticized the witch’s baking",
+    "Bruno pocketed Agnes the gingerbread doll",
+    "Bruno walked on to the river",
+    "Bruno walked on to the gate",
+    "Bruno flung the honeypot at the giant, and left a coin lying in the dust",
+  ]
+
+  tab.click("Close")
+  for round in 0..2 {
+    if round > 0 { open_fireside(tab, 601) }
+    play(
+      tab,
+      "Criticize the witch’s baking",
+      "Pocket Agnes the gingerbread doll, Walk on, Walk on, Fling the honeypot at the giant",
+    )
+    expect heading(tab) == "Happily ever after" and tally(tab) == ["0/7"]
+    expect counts(tab) == ["0 of 300", "0 of 300", "1 of 300"] and in_the_list(tab, ".won") == []
+  }
+
+  tab.click("Next tale")
+  expect title(tab) == fireside_title(602)
+}
+
+test "only its own happy ending wins a tale" {
+  tab = open_tab("/")
+  win_the_wolf(tab)
+
+  // This one is for the Golden Bird too.
+  number = book.all_tales().first_where(tale => tale.prize == :bird)?.number else panic("no bird")
+  tale = book.tale(number)
+  open_fireside(tab, number)
+  tab.click("Send Agnes out")
+  make_moves(tab, tale, [:blunder(:offend), :blunder(:offend)])
+  tab.click("Skip to the end")
+  expect heading(tab) == "That’s not how the story goes" and title(tab) == fireside_title(number)
+  tab.click("Tell it again")
+  make_moves(tab, tale, tale.answer)
+  expect title(tab) == fireside_title(number)
+  wait(2m)
+  expect title(tab) == "{fireside_title(number)} won" and tally(tab) == ["1/7"]
+}
+
+test "wins come from every tab, and a damaged telling costs nothing but itself" {
+  (first, second) = (open_tab("/"), open_tab("/"))
+  win(first, book.tale(1))
+  win(second, book.tale(2))
+  third = open_tab("/")
+  expect counts(third)[0] == "2 of 300"
+  press(third, ["Tales", "Short"])
+  expect title(third) == fireside_title(3)
+  offend_the_first_folk(third)
+  open_fireside(third, 4)
+  offend_the_first_folk(third)
+
+  third.store(:local, "telling/3", each(`{"moves":[`, `{"moves":["walk_on"],"phase":"curtain"}`))
+  third.reload()
+  expect title(third) == fireside_title(4) and third.is_visible("Send Bruno out")
+  expect half_told_entries(third) == [entry(4)] and counts(third)[0] == "2 of 300"
+  open_fireside(third, 3)
+  expect third.is_visible("Send Agnes out")
+}
+
+test "walks that end at once in different tabs are all counted, and an open list keeps up" {
+  set_time_limit(120s)
+  reader = open_tab("/")
+  reader.click("Tales")
+  numbers: List<Number> = [1, 1, 2, 301]
+  tabs = numbers.map(_ => open_tab("/"))
+  for i, tab in tabs {
+    open_fireside(tab, numbers[i])
+    if tab.is_visible("Play") {
+      tab.click("Play")
+      continue
+    }
+
+    tab.click("Send Agnes out")
+    make_moves(tab, book.tale(numbers[i]), book.tale(numbers[i]).answer)
+  }
+
+  expect reader.texts(css(".begun li")) == [entry(1), entry(2), entry(301)]
+  wait(2m)
+  expect reader.texts(css(".count")) == ["2 of 300", "1 of 300", "0 of 300"]
+  expect reader.count(css(".begun li")) == 0
+}
+
+test "a win in another tab marks the heading, and leaves the stage alone" {
+  (first, second) = (open_tab("/"), open_tab("/"))
+  open_fireside(first, 1)
+  first.click("Send Agnes out")
+  open_fireside(second, 1)
+  play_answer(second, book.tale(1))
+  expect title(first) == "{fireside_title(1)} won" and heading(first) == "Agnes at the meadow"
+}
+
+test "if the browser won't save, fireside wins and tellings last as long as the page" {
+  tab = open_tab("/")
+  tab.set_storage_full(true)
+  open_fireside(tab, 2)
+  offend_the_first_folk(tab)
+  win(tab, book.tale(1))
+  expect title(tab) == "{fireside_title(1)} won"
+  expect tab.is_visible("This win couldn’t be saved on this device.")
+  tab.click("Next tale")
+  expect title(tab) == fireside_title(2) and tab.is_visible("Send Bruno out")
 }

@@ -51,3 +51,16 @@ pub fn thwarted(tab: BrowserTab) -> List<Text> { tab.texts(css(".thwarted")) }
 
 // How the list of tales names a half-told fireside tale.
 pub fn entry(number: Number) -> Text { "{number}. {book.tale(number).title}" }
+
+// What the list of tales shows in one of its parts.
+pub fn in_the_list(tab: BrowserTab, selector: Str) -> List<Text> {
+  tab.click("Tales")
+  texts = tab.texts(css(selector))
+  tab.click("Close")
+  texts
+}
+
+// How many fireside tales of each length are won.
+pub fn counts(tab: BrowserTab) -> List<Text> { in_the_list(tab, ".count") }
+
+pub fn half_told_entries(tab: BrowserTab) -> List<Text> { in_the_list(tab, ".begun li") }

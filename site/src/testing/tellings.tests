@@ -62,3 +62,14 @@ pub fn agnes_at_the_wood() -> BrowserTab {
   press(tab, ["Send Agnes out", "Walk on"])
   tab
 }
+
+pub fn make_six_moves_for_the_water(tab: BrowserTab) {
+  press(tab, ["Tales", "The Water of Life", "Send Agnes out", "Pocket the poisoned apple"])
+  press(tab, [
+    "Pocket the coin", "Walk on", "Walk on", "Drop the coin", "Send Bruno out", "Walk on",
+  ])
+}
+
+pub fn make_agnes_a_stepping_stone(tab: BrowserTab) {
+  press(tab, ["Tales", "The Stepping Stone", "Send Agnes out", "Walk on", "Drop the key"])
+}

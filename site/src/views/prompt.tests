@@ -2,6 +2,7 @@ import test_tabs { BrowserTab, css, open_tab }
 import ../fireside/book
 import ../rules/tales { tales }
 import ../testing/pressing { play_answer, press, win }
+import ../testing/reading { counts, fireside_title, heading, saved_wins, tally, title }
 import ../testing/tellings { agnes_at_the_wood, prepare_the_wolf }
 
 with test_tabs
@@ -53,4 +54,41 @@ test "Pip's latest steps are listed, without the elders'" {
   prepare_the_wolf(tab)
   press(tab, ["Send Pip out", "Pause", "Next"])
   expect tab.texts(css(".walk li")) == ["Pip came to the meadow.", "Pip walked on."]
+}
+
+test "Next tale wraps round within a length, and a reload starts a finished tale afresh" {
+  tab = open_tab("/")
+  win(tab, book.tale(300))
+  expect heading(tab) == "Happily ever after" and title(tab) == "{fireside_title(300)} won"
+  press(tab, ["Next tale", "Send Agnes out"])
+  expect title(tab) == "Fireside tale 1: The Heron and the Thrifty Troll"
+  play_answer(tab, book.tale(1))
+  tab.reload()
+  expect title(tab) == "{fireside_title(1)} won" and tab.is_visible("Send Agnes out")
+  expect tally(tab) == ["0/7"] and saved_wins(tab) == ["won/1", "won/300"]
+  expect counts(tab) == ["2 of 300", "0 of 300", "0 of 300"]
+  press(tab, ["Tales", "Short"])
+  expect title(tab) == fireside_title(2)
+}
+
+test "Next tale skips what's won, and with none left it's Choose a tale" {
+  tab = open_tab("/")
+  for number in 301..=600 {
+    if number is not (350 | 420) { tab.store(:local, "won/{number}", "won") }
+  }
+
+  win(tab, book.tale(420))
+  press(tab, ["Next tale", "Send Agnes out"])
+  expect title(tab) == fireside_title(350)
+  play_answer(tab, book.tale(350))
+  expect not tab.is_visible("Next tale")
+  tab.click("Choose a tale")
+  expect tab.is_visible("Nine hundred fireside tales")
+}
+
+test "a fireside win isn't hailed as the last of the seven" {
+  tab = open_tab("/")
+  tab.store(:local, "prizes", `{"prizes":["bird","harp","crown","moon","egg","ring","water"]}`)
+  win(tab, book.tale(1))
+  expect tally(tab) == ["7/7"] and tab.has_text(css(".prompt"), "Two perfect failures.")
 }
