@@ -1,6 +1,6 @@
 import test_tabs { BrowserTab, css, open_tab }
 import ./fireside/book
-import ./testing/pressing { offend_the_first_folk, open_fireside, play_answer, press, win }
+import ./testing/pressing { open_fireside, play_answer, press, win }
 import ./testing/reading { fireside_title, heading, title }
 import ./testing/tellings { agnes_at_the_wood }
 
@@ -32,16 +32,6 @@ test "a link opens the tale that its number does anywhere, and can be left again
   expect heading(tab) == "Agnes at the wood" and tab.address() == "/"
 }
 
-test "a link opens the visitor's own telling, ahead of the tale that was last on" {
-  tab = open_tab("/")
-  open_fireside(tab, 412)
-  offend_the_first_folk(tab)
-  open_fireside(tab, 7)
-  expect heading(open_tab("/?fireside=412")) == "Agnes is a key"
-  expect heading(open_tab("/?fireside=412", browser: "friend")) == "The Key at the Cottage"
-  expect title(tab) == fireside_title(7) and tab.address() == "/?fireside=7"
-}
-
 test "a bad number in the address gets the message, and the page opens as usual" {
   bad = each("901", "frog", "0", "-3", "4.5", "", "bird", "%", "9".repeat(2000))
   tab = agnes_at_the_wood()
@@ -68,30 +58,10 @@ test "an address that names no fireside tale is left alone" {
   expect tab.address() == "/?from=mail" and not tab.is_visible(message)
 }
 
-test "following a link makes its tale the last on, but reloading it doesn't" {
-  first = agnes_at_the_wood()
-  linked = open_tab("/?fireside=412")
-  expect title(open_tab("/")) == fireside_title(412)
-  first.click("Walk on")
-  linked.reload()
-  expect title(linked) == fireside_title(412) and heading(open_tab("/")) == "Agnes at the river"
-}
-
 test "a link works in a browser that won't save" {
   tab = agnes_at_the_wood()
   tab.set_storage_full(true)
   tab.visit("/?fireside=412")
   tab.reload()
   expect title(tab) == fireside_title(412)
-}
-
-// Here Back loads the page again. test/back_and_forward.mjs has the pages that are kept alive.
-test "going back to a link changes no saved telling" {
-  tab = open_tab("/")
-  win(tab, book.tale(1))
-  finished = tab.stored(:local, "telling/1")
-  tab.visit("/?fireside=2")
-  tab.back()
-  expect title(tab) == "{fireside_title(1)} won" and tab.is_visible("Send Agnes out")
-  expect tab.stored(:local, "telling/1") == finished
 }

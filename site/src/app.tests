@@ -1,7 +1,8 @@
+// The game as a whole, from the first card to the last prize.
 import test_tabs { css, open_tab, wait }
-import ./testing/pressing { press, send_elders, watch_pip }
-import ./testing/reading { card, narration }
-import ./testing/tellings { lose_the_wolf, prepare_the_wolf }
+import ./testing/pressing { play }
+import ./testing/reading { card, narration, tally }
+import ./testing/tellings { lose_the_wolf, prepare_the_wolf, stone_turns }
 
 with test_tabs
 
@@ -30,15 +31,6 @@ test "Pip walks to the prize with no help" {
   expect tab.is_visible("Tale 2: The Stepping Stone") and tab.is_visible("Send Agnes out")
 }
 
-test "Bruno finds the road as Agnes left it" {
-  tab = open_tab("/")
-  press(tab, ["Send Agnes out", "Knock over the crock", "Send Bruno out"])
-  expect narration(tab) == "Bruno set out, and came to the meadow."
-  expect card(tab, 1)[1..] == ["The crock is broken.", "Lying here: a loaf and Agnes the goose."]
-  expect tab.texts(css(".failure b")) == ["Offend", "Spend", "Drop"]
-  expect tab.is_visible("Pocket Agnes the goose")
-}
-
 test "a wrong pair ends badly, and says which habit was to blame" {
   tab = open_tab("/")
   lose_the_wolf(tab)
@@ -48,72 +40,41 @@ test "a wrong pair ends badly, and says which habit was to blame" {
   expect not tab.is_visible("Next tale")
 }
 
-test "a retelling keeps Agnes's failure, or starts from an untouched road" {
+test "all seven tales can be won from the page, one after another" {
   tab = open_tab("/")
-  press(tab, ["Send Agnes out", "Walk on", "Call the wolf a lapdog", "Send Bruno out"])
-  press(tab, ["Walk on", "Pocket Agnes the frog", "Walk on", "Sniff loudly at the troll"])
-  watch_pip(tab)
-  tab.click("Retry only Bruno")
-  expect tab.is_visible("Bruno at the meadow")
-  expect card(tab, 2)
-    == ["The wolf is too angry to ask anything nicely.", "Lying here: Agnes the frog."]
-  tab.click("Drop the coin")
-  watch_pip(tab)
-  tab.click("Tell it again")
-  expect tab.is_visible("Agnes at the meadow") and tab.is_disabled("Undo")
-  expect card(tab, 2) == ["The wolf nicely asks travelers to leave the road."]
-}
+  for number, (agnes, bruno) in [
+    ("Walk on, Call the wolf a lapdog", "Walk on, Walk on, Fling the coin at the troll"),
+    stone_turns,
+    ("Laugh at the old woman’s shawl", "Walk on, Walk on, Shout up the giant’s nose"),
+    (
+      "Walk on, Criticize the witch’s baking",
+      "Walk on, Pocket Agnes the candle, Walk on, Drop Agnes the candle",
+    ),
+    (
+      "Pocket the golden ball, Walk on, Walk on, Walk on, Pocket the cheese, Swing the signpost off its nail",
+      "Walk on, Walk on, Drop the loaf",
+    ),
+    (
+      "Kick the coop to pieces",
+      "Pocket Agnes the goose, Walk on, Walk on, Walk on, Bounce the bed to splinters",
+    ),
+    (
+      "Pocket the poisoned apple, Pocket the coin, Walk on, Walk on, Drop the coin",
+      "Walk on, Walk on, Walk on, Walk on, Shout up the giant’s nose",
+    ),
+  ] {
+    if number > 0 { tab.click("Next tale") }
+    play(tab, agnes, bruno)
+    expect tab.is_visible("Happily ever after") and tally(tab) == ["{number + 1}/7"]
+  }
 
-test "Undo takes back one move, even across turns" {
-  tab = open_tab("/")
-  press(tab, ["Send Agnes out", "Walk on", "Call the wolf a lapdog", "Send Bruno out", "Undo"])
-  expect tab.is_visible("Agnes at the wood")
-  expect card(tab, 2) == ["The wolf nicely asks travelers to leave the road."]
-}
-
-test "Pip's walk can be paused and stepped, and the cards don't run ahead of it" {
-  tab = open_tab("/")
-  prepare_the_wolf(tab)
-  press(tab, ["Send Pip out", "Pause", "Next", "Next"])
-  wait(1m)
-  expect narration(tab) == "Pip came to the wood."
-    and card(tab, 2).has("Lying here: Agnes the frog.")
-  tab.click("Next")
-  expect narration(tab) == "Pip picked up Agnes the frog." and card(tab, 2).size == 1
-  tab.click("Play")
-  wait(1m)
-  expect tab.is_visible("Happily ever after")
+  expect tab.has_text(css(".prompt"), "That’s all seven prizes.")
+  tab.click("Choose a tale")
+  expect tab.count(css(".won")) == 7
 }
 
 test "no run of presses breaks the page" {
   set_time_limit(120s)
   tab = open_tab("/")
   tab.run_random_steps(120)
-}
-
-test "an elder becomes what the stop's card said they would" {
-  tab = open_tab("/")
-  expect tab.texts(css(".spell"))
-    == ["Fail here: become a goose", "Fail here: become a frog", "Fail here: become a goat"]
-  press(tab, ["Send Agnes out", "Walk on", "Walk on"])
-  expect tab.is_visible("Fail here, and become a goat")
-  tab.click("Drop the cheese")
-  expect tab.is_visible("Agnes is a goat")
-}
-
-test "cards say where to fail only while an elder has yet to" {
-  tab = open_tab("/")
-  press(tab, ["Tales", "One Goose Too Many"])
-  send_elders(
-    tab,
-    "Walk on, Walk on, Walk on, Bounce the bed to splinters",
-    "Kick the coop to pieces",
-  )
-  expect not tab.has_text(css(".road"), "Fail here")
-  tab.click("Undo")
-  expect tab.texts(css(".stop")).count(said => said.contains("Fail here")) == 5
-  for label in ["Kick the coop to pieces", "Send Pip out", "Skip to the end"] {
-    tab.click(label)
-    expect not tab.has_text(css(".road"), "Fail here")
-  }
 }

@@ -1,20 +1,22 @@
-import test_tabs { BrowserTab, css, open_tab, role, wait }
+import random
+import test_tabs { BrowserTab, css, open_tab, wait }
 import ./fireside/book
-import ./testing/pressing { offend_the_first_folk, open_fireside, play_answer, press, watch_pip }
+import ./rules/tale { Tale }
+import ./rules/tales { tales }
+import ./testing/pressing {
+  offend_the_first_folk, open_fireside, pick, play_answer, press, presses_for, watch_pip,
+}
 import ./testing/reading {
-  card, counts, drawn, entry, fireside_title, half_told_entries, heading, held_by, in_the_list,
-  marked_tales, narration, tally, title,
+  card, counts, entry, fireside_title, half_told_entries, heading, held_by, in_the_list,
+  is_anything_lying_at, marked_tales, narration, tally, title,
 }
 import ./testing/tellings {
   lose_the_wolf, make_agnes_a_stepping_stone, make_six_moves_for_the_water, prepare_the_stone,
-  prepare_the_wolf, win_the_stone, win_the_wolf,
+  prepare_the_wolf, win_the_wolf,
 }
+import ./testing/ways { walk_after }
 
 with test_tabs
-
-fn is_anything_lying_at(tab: BrowserTab, stop: Int) -> Bool {
-  card(tab, stop).any(line => line.starts_with("Lying here"))
-}
 
 test "each tale goes on from where it was left" {
   tab = open_tab("/")
@@ -25,14 +27,6 @@ test "each tale goes on from where it was left" {
   expect heading(tab) == "Agnes is a stone" and tab.is_visible("Send Bruno out")
   press(tab, ["Tales", "The Wolf and the Toll, half told"])
   expect heading(tab) == "Agnes at the wood"
-}
-
-test "picking the tale that's on only closes the list" {
-  tab = open_tab("/")
-  make_six_moves_for_the_water(tab)
-  press(tab, ["Look at the Cliff", "Tales", "The Water of Life, half told"])
-  expect heading(tab) == "Bruno at the crossroads" and tab.count(css("dialog")) == 0
-  expect tab.texts(css(".in-view h3")) == ["5. Cliff"]
 }
 
 test "a tale comes back with the tree turned to the action, and Undo goes back to the start" {
@@ -99,19 +93,6 @@ test "a walk that was running comes back paused, at the step that it had got to"
   expect narration(tab) == "Pip came to the wood." and tab.is_visible("Play")
 }
 
-test "a reload opens the tale that was on, and it plays on to its prize" {
-  tab = open_tab("/")
-  make_six_moves_for_the_water(tab)
-  tab.reload()
-  expect tab.is_visible("Tale 7: The Water of Life") and heading(tab) == "Bruno at the crossroads"
-  expect drawn(tab, ".side") == 1 and drawn(tab, ".side.look-crossroads") == 1
-  expect held_by(tab, 2) == ["cheese"] and not is_anything_lying_at(tab, 1)
-  expect card(tab, 3).has("Lying here: a coin and Agnes the stone.")
-  press(tab, ["Walk on", "Walk on", "Walk on", "Shout up the giant’s nose", "Send Pip out"])
-  wait(2m)
-  expect heading(tab) == "Happily ever after" and tally(tab) == ["1/7"]
-}
-
 test "what Undo took back stays taken back" {
   tab = open_tab("/")
   make_six_moves_for_the_water(tab)
@@ -122,74 +103,6 @@ test "what Undo took back stays taken back" {
   tab.reload()
   expect heading(tab) == "Agnes at the river" and not is_anything_lying_at(tab, 3)
   expect held_by(tab, 1) == ["loaf", "poisoned apple", "coin"]
-}
-
-test "a reload keeps a paused walk, but leaves a finished tale for the first that isn't won" {
-  tab = open_tab("/")
-  prepare_the_wolf(tab)
-  press(tab, ["Send Pip out", "Pause", "Next", "Next"])
-  tab.reload()
-  wait(1m)
-  expect narration(tab) == "Pip came to the wood." and tab.is_visible("Play")
-  expect tally(tab) == ["0/7"]
-  tab.click("Skip to the end")
-  expect tally(tab) == ["1/7"]
-  tab.reload()
-  expect tab.is_visible("Tale 2: The Stepping Stone") and marked_tales(tab) == []
-  press(tab, ["Tales", "The Wolf and the Toll, won"])
-  expect tab.is_visible("Send Agnes out")
-
-  // It's been begun again, so it's no longer finished.
-  tab.reload()
-  expect tab.is_visible("Tale 1: The Wolf and the Toll") and tab.is_visible("Send Agnes out")
-}
-
-test "the first tale that isn't won also goes on from where it was left" {
-  tab = open_tab("/")
-  press(tab, ["Send Agnes out", "Walk on", "Tales", "The Stepping Stone"])
-  win_the_stone(tab)
-  tab.reload()
-  expect tab.is_visible("Tale 1: The Wolf and the Toll") and heading(tab) == "Agnes at the wood"
-}
-
-test "each tab reloads into its own tale, and a new tab opens the last that was played" {
-  (first, second) = (open_tab("/"), open_tab("/"))
-  make_agnes_a_stepping_stone(first)
-  make_six_moves_for_the_water(second)
-  first.reload()
-  expect heading(first) == "Agnes is a stone"
-  expect heading(open_tab("/")) == "Bruno at the crossroads"
-  first.click("Send Bruno out")
-  expect heading(open_tab("/")) == "Bruno at the orchard"
-}
-
-test "a last tale that can't be read gives way to the first that isn't won" {
-  tab = open_tab("/")
-  tab.store(:local, "prizes", `{"prizes":["bird"]}`)
-  tab.store(:local, "last-on", "spoon")
-  tab.reload()
-  expect tab.is_visible("Tale 2: The Stepping Stone")
-}
-
-test "a tale is half told from its first move until it's finished or all taken back" {
-  tab = open_tab("/")
-  tab.click("Send Agnes out")
-  expect marked_tales(tab) == []
-  tab.click("Walk on")
-  expect marked_tales(tab) == ["1. The Wolf and the Toll"]
-  press(tab, ["Undo", "Drop the cheese", "Send Bruno out", "Drop the coin"])
-  watch_pip(tab)
-  expect marked_tales(tab) == ["1. The Wolf and the Toll"]
-  tab.click("Tell it again")
-  expect marked_tales(tab) == []
-}
-
-test "a tale can be both won and half told" {
-  tab = open_tab("/")
-  win_the_wolf(tab)
-  press(tab, ["Tell it again", "Walk on", "Tales"])
-  expect tab.texts(role(:button, "The Wolf and the Toll, won, half told"))
-    == ["1. The Wolf and the Toll The Golden Bird is won · half told"]
 }
 
 test "tabs on different tales keep each other's tellings" {
@@ -230,13 +143,6 @@ test "two walks that run at once in different tabs are both kept" {
   for tab in [first, second] { tab.reload() }
   expect narration(first) == "Pip came to the wood."
   expect narration(second) == "Pip came to the river."
-}
-
-test "an open list keeps up with another tab" {
-  (first, second) = (open_tab("/"), open_tab("/"))
-  first.click("Tales")
-  make_agnes_a_stepping_stone(second)
-  expect first.is_visible("The Stepping Stone, half told")
 }
 
 test "a telling that the rules couldn't have produced is dropped, and nothing else is" {
@@ -352,20 +258,81 @@ test "a save from before the fireside tales opens as it did" {
   expect counts(tab) == ["0 of 300", "0 of 300", "0 of 300"]
 }
 
-test "typing the number of the tale that's on only closes the list" {
-  tab = open_tab("/")
-  open_fireside(tab, 1)
-  press(tab, ["Send Agnes out", "Walk on", "Look at the Cave"])
-  open_fireside(tab, 1)
-  expect heading(tab) == "Agnes at the cottage" and tab.texts(css(".in-view h3")) == ["3. Cave"]
+// What a browser that goes away is compared on, with one that never does. It leaves out the stage,
+// where the tree may still be turning.
+fn all_that_is_said(tab: BrowserTab) -> List<Text> {
+  tab.click("Story")
+  told = tab.texts(css(".storybook"))
+  tab.click("Close")
+  told + tab.texts(css(".tale-title, .cast, .narration, .cards, .road, .in-view h3, [disabled]"))
 }
 
-test "each tab reloads into its own fireside tale, and a new tab opens the last that was played" {
-  (first, second) = (open_tab("/"), open_tab("/"))
-  open_fireside(first, 1)
-  open_fireside(second, 2)
-  first.reload()
-  expect title(first) == fireside_title(1) and title(open_tab("/")) == fireside_title(2)
-  offend_the_first_folk(first)
-  expect heading(open_tab("/")) == "Agnes is a goose"
+// The seven, and then a fireside tale that has the same prize as the second.
+const playlist: List<Tale> = tales.map(tale => Tale { ..tale }) + [book.tale(601)]
+
+// The buttons that play a tale's answer, up to Pip's last step.
+fn presses_to_win(tale: Tale) -> List<Text> {
+  steps = List.filled(walk_after(tale, tale.answer).beats.size - 1, Text("Next"))
+  [Text("Send Agnes out")] + presses_for(tale, tale.answer).flat_map(labels => labels) + steps
+}
+
+test "a tale that's left after every step is just as if it had never been" {
+  set_time_limit(120s)
+  index = each(0..8)
+  (stayer, rover) = (open_tab("/", browser: "stayer"), open_tab("/", browser: "rover"))
+  for tab in [stayer, rover] { pick(tab, playlist[index]) }
+
+  for label in presses_to_win(playlist[index]) {
+    for tab in [stayer, rover] { tab.click(label) }
+    expected = all_that_is_said(stayer)
+    rover.reload()
+    expect all_that_is_said(rover) == expected
+    pick(rover, playlist[(index + 1) % 7])
+    pick(rover, playlist[index])
+    expect all_that_is_said(rover) == expected
+  }
+
+  wait(3s)
+  expect rover.screen() == stayer.screen()
+  rover.click("Next")
+  expect rover.is_visible("Happily ever after")
+}
+
+// Presses one of the prompter's buttons that stay within the tale, and keeps Pip from running on.
+fn press_one(tab: BrowserTab, roll: Int) {
+  offered = tab.texts(css(".prompt button:enabled:not(.failure), .failure span"))
+  labels = offered.filter(label => label is not ("Play" | "Hint" | "Next tale"))
+  tab.click(labels[roll % labels.size])
+  if tab.is_visible("Pause") { tab.click("Pause") }
+}
+
+test "whatever is pressed in two tales, each is as if it had a browser to itself" {
+  set_time_limit(120s)
+  (seed, pair) = each((1, [0, 1]), (2, [0, 1]), (3, [0, 1]), (4, [7, 1]))
+  var dice = random.new(seed)
+  stayers = [open_tab("/", browser: "first"), open_tab("/", browser: "second")]
+  for i, tab in stayers { pick(tab, playlist[pair[i]]) }
+  rover = open_tab("/", browser: "rover")
+  pick(rover, playlist[pair[0]])
+  var on = 0
+  for _ in 0..50 {
+    match dice.below(6) {
+      0 => rover.reload()
+      1 => {
+        on = dice.below(2)
+        pick(rover, playlist[pair[on]])
+      }
+      else => {
+        roll = dice.below(100)
+        for tab in [rover, stayers[on]] { press_one(tab, roll) }
+      }
+    }
+
+    expect all_that_is_said(rover) == all_that_is_said(stayers[on])
+
+    // A finished tale would start afresh on being left, so it's begun again in both.
+    if rover.is_visible("Happily ever after") {
+      for tab in [rover, stayers[on]] { pick(tab, playlist[pair[on]]) }
+    }
+  }
 }

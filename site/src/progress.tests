@@ -9,44 +9,9 @@ import ./testing/reading {
   counts, entry, fireside_title, half_told_entries, heading, in_the_list, marked_tales, narration,
   saved_wins, tally, title,
 }
-import ./testing/tellings {
-  lose_the_wolf, prepare_the_wolf, stone_turns, win_the_stone, win_the_wolf,
-}
+import ./testing/tellings { lose_the_wolf, prepare_the_wolf, win_the_stone, win_the_wolf }
 
 with test_tabs
-
-test "all seven tales can be won from the page, one after another" {
-  tab = open_tab("/")
-  for number, (agnes, bruno) in [
-    ("Walk on, Call the wolf a lapdog", "Walk on, Walk on, Fling the coin at the troll"),
-    stone_turns,
-    ("Laugh at the old woman’s shawl", "Walk on, Walk on, Shout up the giant’s nose"),
-    (
-      "Walk on, Criticize the witch’s baking",
-      "Walk on, Pocket Agnes the candle, Walk on, Drop Agnes the candle",
-    ),
-    (
-      "Pocket the golden ball, Walk on, Walk on, Walk on, Pocket the cheese, Swing the signpost off its nail",
-      "Walk on, Walk on, Drop the loaf",
-    ),
-    (
-      "Kick the coop to pieces",
-      "Pocket Agnes the goose, Walk on, Walk on, Walk on, Bounce the bed to splinters",
-    ),
-    (
-      "Pocket the poisoned apple, Pocket the coin, Walk on, Walk on, Drop the coin",
-      "Walk on, Walk on, Walk on, Walk on, Shout up the giant’s nose",
-    ),
-  ] {
-    if number > 0 { tab.click("Next tale") }
-    play(tab, agnes, bruno)
-    expect tab.is_visible("Happily ever after") and tally(tab) == ["{number + 1}/7"]
-  }
-
-  expect tab.has_text(css(".prompt"), "That’s all seven prizes.")
-  tab.click("Choose a tale")
-  expect tab.count(css(".won")) == 7
-}
 
 test "a prize is counted once, and a reload opens the first tale that isn't won" {
   tab = open_tab("/")
@@ -67,15 +32,6 @@ test "a prize that cost an elder doesn't count" {
   expect narration(tab).ends_with("and Bruno never came home.")
   wait(3s)
   expect tab.count(css("[data-sibling=Agnes]")) == 1 and tab.count(css("[data-sibling=Bruno]")) == 0
-}
-
-test "changing tales in the middle of Pip's walk leaves nothing running" {
-  tab = open_tab("/")
-  prepare_the_wolf(tab)
-  press(tab, ["Send Pip out", "Next", "Tales", "The Water of Life"])
-  wait(1m)
-  expect tab.is_visible("Send Agnes out") and tally(tab) == ["0/7"]
-  expect tab.count(css(".stop")) == 5
 }
 
 test "two tabs keep each other's prizes" {

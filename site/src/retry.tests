@@ -1,4 +1,4 @@
-// "Retry only Agnes", and sending Bruno out as before.
+// Trying a tale again: from the start, or for one elder, with Bruno sent out as before.
 import test_tabs { BrowserTab, css, open_tab }
 import ./testing/pressing { as_before, open_fireside, play, press, watch_pip }
 import ./testing/reading {
@@ -7,6 +7,22 @@ import ./testing/reading {
 import ./testing/tellings { lose_by_agnes, prize_at_a_price }
 
 with test_tabs
+
+test "a retelling keeps Agnes's failure, or starts from an untouched road" {
+  tab = open_tab("/")
+  press(tab, ["Send Agnes out", "Walk on", "Call the wolf a lapdog", "Send Bruno out"])
+  press(tab, ["Walk on", "Pocket Agnes the frog", "Walk on", "Sniff loudly at the troll"])
+  watch_pip(tab)
+  tab.click("Retry only Bruno")
+  expect tab.is_visible("Bruno at the meadow")
+  expect card(tab, 2)
+    == ["The wolf is too angry to ask anything nicely.", "Lying here: Agnes the frog."]
+  tab.click("Drop the coin")
+  watch_pip(tab)
+  tab.click("Tell it again")
+  expect tab.is_visible("Agnes at the meadow") and tab.is_disabled("Undo")
+  expect card(tab, 2) == ["The wolf nicely asks travelers to leave the road."]
+}
 
 test "Agnes is retried from the first stop of the untouched road, which isn't half told" {
   tab = lose_by_agnes()

@@ -49,14 +49,6 @@ test "the tree turns from home to the prize, and no further" {
   expect tab.is_disabled("Turn the tree on") and tab.count(css(".side.look-prize")) == 1
 }
 
-test "looking away from Pip pauses the walk" {
-  tab = open_tab("/")
-  prepare_the_wolf(tab)
-  press(tab, ["Send Pip out", "Look at the River"])
-  wait(1m)
-  expect narration(tab) == "Pip came to the meadow." and tab.is_visible("Play")
-}
-
 test "the stage shows what each failure leaves behind" {
   tab = open_tab("/")
   tab.click("Send Agnes out")

@@ -64,3 +64,7 @@ pub fn in_the_list(tab: BrowserTab, selector: Str) -> List<Text> {
 pub fn counts(tab: BrowserTab) -> List<Text> { in_the_list(tab, ".count") }
 
 pub fn half_told_entries(tab: BrowserTab) -> List<Text> { in_the_list(tab, ".begun li") }
+
+pub fn is_anything_lying_at(tab: BrowserTab, stop: Int) -> Bool {
+  card(tab, stop).any(line => line.starts_with("Lying here"))
+}
