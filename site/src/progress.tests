@@ -2,6 +2,7 @@ import random
 import test_tabs { BrowserTab, css, open_tab, wait }
 import ./fireside/book
 import ./rules/numbers { Number }
+import ./testing/fireside { all_tales }
 import ./testing/pressing {
   make_moves, offend_the_first_folk, open_fireside, play, play_answer, press, watch_pip, win,
 }
@@ -229,7 +230,7 @@ test "only its own happy ending wins a tale" {
   win_the_wolf(tab)
 
   // This one is for the Golden Bird too.
-  number = book.all_tales().first_where(tale => tale.prize == :bird)?.number else panic("no bird")
+  number = all_tales().first_where(tale => tale.prize == :bird)?.number else panic("no bird")
   tale = book.tale(number)
   open_fireside(tab, number)
   tab.click("Send Agnes out")

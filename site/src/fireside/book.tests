@@ -1,18 +1,16 @@
-// Every one of the nine hundred is held to the ticket's words. None of this uses the search's code.
+// Every one of the nine hundred is held to what README.md says of the fireside tales. None of this
+// uses the search's code.
 import codec
 import sha256
 import ../rules/habits { Habit }
-import ../rules/numbers { Length, numbers_of }
+import ../rules/numbers { Length }
 import ../rules/scene { Place }
 import ../rules/tale { Prize }
 import ../rules/tales { tales }
+import ../testing/fireside { all_tales, tales_of }
 import ../testing/ways { pair, playings, walk_after }
 import ../words/facts { facts }
 import ../words/story
-
-fn tales_of(length: Length) -> List<Tale> { numbers_of(length).map(number => tale(number)) }
-
-pub fn all_tales() -> List<Tale> { numbers.all().map(number => tale(number)) }
 
 fn kinds(moves: [Move]) -> List<Text> {
   moves.filter_map(move => match move {

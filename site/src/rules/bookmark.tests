@@ -1,4 +1,4 @@
-import ./performance { after, onward_from, retrying, two_insults }
+import ../testing/performances { after, onward_from, retrying, two_insults }
 import ./tales { tales }
 
 const stone_dropped =

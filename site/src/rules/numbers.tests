@@ -1,6 +1,4 @@
-pub fn numbers_of(length: Length) -> List<Number> {
-  List.filled_by(per_length, i => length.first + i)
-}
+import ../testing/fireside { numbers_of }
 
 fn all_won_but(unwon: [Number]) -> Set<Number> {
   Set.of(Length.all.flat_map(numbers_of).filter(number => not unwon.has(number)))

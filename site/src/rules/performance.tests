@@ -1,18 +1,7 @@
+import ../testing/performances { after, onward_from, retrying, two_insults }
 import ../testing/ways { playings }
 import ./tales { tales }
 import ./things { plain }
-
-// Plays the moves, sending out whoever is next.
-pub fn after(tale: Tale, moves: [Move]) -> Performance {
-  var performance = Performance(tale)
-  performance.send_out()
-  for move in moves {
-    performance.play(move)
-    performance.send_out()
-  }
-
-  performance
-}
 
 test "a move is ignored before Agnes is sent out, or if it isn't allowed" {
   var performance = Performance(tales[0])
@@ -64,21 +53,6 @@ test "whatever is pressed, the moves can be played again from the start" (presse
   }
 }
 
-// Every performance that can be reached from this one by pressing on.
-pub fn onward_from(performance: Performance) -> List<Performance> {
-  var next = List<Performance>()
-  for move in performance.telling().moves() {
-    var played = performance
-    played.play(move)
-    next.push(played)
-  }
-
-  var sent = performance, stepped = performance
-  sent.send_out()
-  stepped.next_beat()
-  [performance] + (next + [sent, stepped]).filter(it => it != performance).flat_map(onward_from)
-}
-
 test "a performance can be resumed exactly when some run of presses leads to it" {
   tale = tales[each(0, 1)]
   reached = onward_from(Performance(tale))
@@ -100,21 +74,6 @@ test "a performance isn't resumed with a move after the second failure, however 
   moves = List.filled(each(3, 200_000), Move.blunder(:offend))
   expect Performance.resume(tales[0], moves, :enchanted) is none
 }
-
-pub fn at_the_curtain(tale: Tale, moves: [Move]) -> Performance {
-  var performance = after(tale, moves)
-  performance.skip_to_end()
-  performance
-}
-
-// Agnes is back at the first stop, after those moves ended badly.
-pub fn retrying(tale: Tale, lost: [Move]) -> Performance {
-  var performance = at_the_curtain(tale, lost)
-  performance.retry_agnes()
-  performance
-}
-
-pub const two_insults: List<Move> = [:blunder(:offend), :blunder(:offend)]
 
 test "Agnes is only retried from an unhappy ending" {
   for before in onward_from(Performance(tales[0])) {

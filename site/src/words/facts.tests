@@ -1,8 +1,9 @@
 import ../fireside/book
-import ../rules/numbers { Length, numbers_of }
+import ../rules/numbers { Length }
 import ../rules/tale { Tale }
 import ../rules/tales { tales }
 import ../rules/things { Item, Thing, plain }
+import ../testing/fireside { numbers_of }
 import ../testing/ways { playings, telling_after }
 
 const river = Scene {

@@ -1,6 +1,7 @@
 import ../fireside/book
-import ../rules/numbers { Length, numbers_of }
+import ../rules/numbers { Length }
 import ../rules/tales { tales }
+import ../testing/fireside { numbers_of }
 import ../testing/ways { playings, walk_after }
 
 fn whole_story(tale: Tale, moves: [Move]) -> List<Text> {
