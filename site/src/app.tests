@@ -2,7 +2,7 @@
 import test_tabs { css, open_tab, wait }
 import ./testing/pressing { play }
 import ./testing/reading { card, narration, tally }
-import ./testing/tellings { lose_the_wolf, prepare_the_wolf, stone_turns }
+import ./testing/tellings { lose_the_wolf, prepare_the_wolf, stone_turns, water_turns }
 
 with test_tabs
 
@@ -58,10 +58,7 @@ test "all seven tales can be won from the page, one after another" {
       "Kick the coop to pieces",
       "Pocket Agnes the goose, Walk on, Walk on, Walk on, Bounce the bed to splinters",
     ),
-    (
-      "Pocket the poisoned apple, Pocket the coin, Walk on, Walk on, Drop the coin",
-      "Walk on, Walk on, Walk on, Walk on, Shout up the giant’s nose",
-    ),
+    water_turns,
   ] {
     if number > 0 { tab.click("Next tale") }
     play(tab, agnes, bruno)

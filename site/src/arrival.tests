@@ -7,7 +7,7 @@ import ./testing/reading {
 }
 import ./testing/tellings {
   agnes_at_the_wood, make_agnes_a_stepping_stone, make_six_moves_for_the_water, prepare_the_wolf,
-  win_the_stone,
+  win_the_stone, win_the_water, with_older_list,
 }
 
 with test_tabs
@@ -99,4 +99,20 @@ test "each tab reloads into its own fireside tale, and a new tab opens the last 
   expect title(first) == fireside_title(1) and title(open_tab("/")) == fireside_title(2)
   offend_the_first_folk(first)
   expect heading(open_tab("/")) == "Agnes is a goose"
+}
+
+test "winning the last of the seven first leaves the first for a reload" {
+  tab = open_tab("/")
+  press(tab, ["Tales", "The Water of Life"])
+  win_the_water(tab)
+  tab.reload()
+  expect title(tab) == "Tale 1: The Wolf and the Toll" and tally(tab) == ["1/7"]
+}
+
+test "once all seven are won, a reload goes back to the first" {
+  tab = with_older_list(["bird", "crown", "moon", "egg", "ring", "water"])
+  expect title(tab) == "Tale 2: The Stepping Stone"
+  win_the_stone(tab)
+  tab.reload()
+  expect title(tab) == "Tale 1: The Wolf and the Toll" and tally(tab) == ["7/7"]
 }

@@ -7,10 +7,12 @@ import ./testing/pressing {
   make_moves, offend_the_first_folk, open_fireside, play, play_answer, press, watch_pip, win,
 }
 import ./testing/reading {
-  counts, entry, fireside_title, half_told_entries, heading, in_the_list, marked_tales, narration,
-  saved_wins, tally, title,
+  counts, entry, fireside_title, half_told_entries, has_notice, heading, in_the_list, marked_tales,
+  narration, saved_wins, tally, title,
 }
-import ./testing/tellings { lose_the_wolf, prepare_the_wolf, win_the_stone, win_the_wolf }
+import ./testing/tellings {
+  lose_the_wolf, prepare_the_wolf, win_the_stone, win_the_wolf, with_older_list,
+}
 
 with test_tabs
 
@@ -67,8 +69,6 @@ test "a walk that's cut short earns nothing" {
   lose_the_wolf(tab)
   expect tab.is_visible("That’s not how the story goes") and tally(tab) == ["0/7"]
 }
-
-fn has_notice(tab: BrowserTab) -> Bool { tab.screen().contains("be saved on this device") }
 
 fn dismiss_notice(tab: BrowserTab) {
   expect has_notice(tab)
@@ -164,6 +164,36 @@ test "prizes that were saved before tellings were kept still count" {
   tab.reload()
   expect tally(tab) == ["2/7"] and tab.is_visible("Tale 3: A Sympathetic Ear")
   expect marked_tales(tab) == []
+}
+
+test "the older list and the prizes' own keys count together, and each prize once" {
+  tab = with_older_list(["bird", "harp"])
+  for key in ["won/harp", "won/crown"] { tab.store(:local, key, "won") }
+  tab.reload()
+  expect title(tab) == "Tale 4: My Sister, the Candle" and tally(tab) == ["3/7"]
+  expect in_the_list(tab, ".won b")
+    == ["1. The Wolf and the Toll", "2. The Stepping Stone", "3. A Sympathetic Ear"]
+}
+
+test "an older list that can't be read counts for nothing, and is left as it is" {
+  tab = with_older_list(["bird", "spoon"])
+  expect tally(tab) == ["0/7"]
+  press(tab, ["Tales", "The Stepping Stone"])
+  win_the_stone(tab)
+  expect tally(tab) == ["1/7"] and not has_notice(tab)
+  tab.reload()
+  expect tally(tab) == ["1/7"]
+  expect tab.stored(:local, "prizes") == some(`{"prizes":["bird","spoon"]}`)
+}
+
+test "the tally keeps up with an older version of the page in another tab" {
+  tab = with_older_list(["bird"])
+  tab.store(:local, "won/egg", "won")
+  expect tally(tab) == ["2/7"]
+  tab.store(:local, "prizes", `{"prizes":["bird","harp"]}`)
+  expect tally(tab) == ["3/7"]
+  tab.store(:local, "prizes", none)
+  expect tally(tab) == ["1/7"]
 }
 
 test "a saved telling earns no prize by being opened, even at or just short of the happy ending" {

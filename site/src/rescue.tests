@@ -4,7 +4,9 @@ import ./rules/scene { Scene }
 import ./rules/tales { tales }
 import ./rules/things { Elder }
 import ./testing/pressing { make_moves, pick, play, press }
-import ./testing/reading { card, drawn, held_by, narration }
+import ./testing/reading {
+  card, drawn, fireside_title, heading, held_by, narration, saved_wins, title,
+}
 import ./testing/tellings { lose_the_wolf, prepare_the_stone, prepare_the_wolf, win_the_stone }
 import ./testing/ways { playings, walk_after }
 import ./words/facts { facts }
@@ -94,6 +96,16 @@ test "an elder who was given away stays enchanted, while the other comes home" {
   expect cast(tab) == [["is rescued"], ["is a goose"], ["golden ball"]]
   expect card(tab, 2).has("Used up: a goose.")
   expect card(tab, 3) == ["The giant wants nothing.", "Gone for good: Bruno the goose."]
+}
+
+test "Pip can eat both elders, and then neither comes home" {
+  tab = open_tab("/?fireside=189")
+  play(tab, "Pocket the poisoned apple, Mock the crow’s singing", "Bounce the bed to splinters")
+  expect heading(tab) == "A prize, at a price" and tab.count(css(".prompt .portrait")) == 2
+  expect narration(tab).ends_with("and Agnes and Bruno never came home.")
+  expect card(tab, 1).last()
+    == some("Gone for good: Agnes the gingerbread doll and Bruno the gingerbread doll.")
+  expect title(tab) == fireside_title(189) and saved_wins(tab) == []
 }
 
 test "a retelling finds a rescued elder back under the spell" {

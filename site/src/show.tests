@@ -43,6 +43,19 @@ test "looking away from Pip pauses the walk" {
   expect narration(tab) == "Pip came to the meadow." and tab.is_visible("Play")
 }
 
+test "looking at Pip's own stop doesn't pause the walk, and Play turns the tree back to it" {
+  tab = open_tab("/")
+  prepare_the_wolf(tab)
+  press(tab, ["Send Pip out", "Look at the Meadow"])
+  expect tab.is_visible("Pause")
+  tab.click("Look at the River")
+  expect tab.is_visible("Play") and tab.texts(css(".in-view h3")) == ["3. River"]
+  tab.click("Play")
+  expect tab.texts(css(".in-view h3")) == ["1. Meadow"]
+  wait(1m)
+  expect heading(tab) == "Happily ever after"
+}
+
 test "changing tales in the middle of Pip's walk leaves nothing running" {
   tab = open_tab("/")
   prepare_the_wolf(tab)

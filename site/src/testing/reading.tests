@@ -68,3 +68,5 @@ pub fn half_told_entries(tab: BrowserTab) -> List<Text> { in_the_list(tab, ".beg
 pub fn is_anything_lying_at(tab: BrowserTab, stop: Int) -> Bool {
   card(tab, stop).any(line => line.starts_with("Lying here"))
 }
+
+pub fn has_notice(tab: BrowserTab) -> Bool { tab.screen().contains("be saved on this device") }

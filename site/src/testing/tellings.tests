@@ -26,6 +26,21 @@ pub fn win_the_stone(tab: BrowserTab) {
   watch_pip(tab)
 }
 
+pub const water_turns = (
+  "Pocket the poisoned apple, Pocket the coin, Walk on, Walk on, Drop the coin",
+  "Walk on, Walk on, Walk on, Walk on, Shout up the giant’s nose",
+)
+
+pub fn win_the_water(tab: BrowserTab) { play(tab, water_turns.0, water_turns.1) }
+
+// Opens the page in a browser where an older version saved these prizes in its list.
+pub fn with_older_list(prizes: [Str]) -> BrowserTab {
+  tab = open_tab("/")
+  tab.store(:local, "prizes", `{"prizes":["` + prizes.join(`","`) + `"]}`)
+  tab.reload()
+  tab
+}
+
 // Bruno's turn is the right one for The Wolf and the Toll, and Agnes's isn't.
 pub fn lose_by_agnes() -> BrowserTab {
   tab = open_tab("/")

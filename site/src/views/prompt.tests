@@ -1,9 +1,13 @@
 import test_tabs { BrowserTab, css, open_tab }
 import ../fireside/book
 import ../rules/tales { tales }
-import ../testing/pressing { play_answer, press, win }
-import ../testing/reading { counts, fireside_title, heading, saved_wins, tally, title }
-import ../testing/tellings { agnes_at_the_wood, prepare_the_wolf }
+import ../testing/pressing { play, play_answer, press, win }
+import ../testing/reading {
+  buttons, counts, fireside_title, has_notice, heading, saved_wins, tally, title,
+}
+import ../testing/tellings {
+  agnes_at_the_wood, prepare_the_wolf, win_the_stone, win_the_water, with_older_list,
+}
 
 with test_tabs
 
@@ -32,6 +36,23 @@ test "a fireside tale explains the game until the browser has won a tale of eith
   for visitor in [linked, open_tab("/?fireside=412")] {
     expect opening_card(visitor) == ["The Key at the Cottage", reminder("the Bottled Moon")]
   }
+}
+
+test "a prize in an older save's list is enough to leave out the explanation" {
+  tab = with_older_list(["egg"])
+  tab.visit("/?fireside=412")
+  expect opening_card(tab) == ["The Key at the Cottage", reminder("the Bottled Moon")]
+}
+
+test "a win that couldn't be saved leaves out the explanation until a reload" {
+  tab = open_tab("/?fireside=1")
+  tab.set_storage_full(true)
+  play(tab, "Walk on, Walk on, Bounce the bed to splinters", "Swing the signpost off its nail")
+  expect has_notice(tab)
+  tab.click("Next tale")
+  expect title(tab) == fireside_title(2) and opening_card(tab)[1] == reminder("the Crown of May")
+  tab.reload()
+  expect title(tab) == fireside_title(2) and opening_card(tab)[1] == explanation("the Crown of May")
 }
 
 test "of the seven, only the first explains the game" {
@@ -91,4 +112,20 @@ test "a fireside win isn't hailed as the last of the seven" {
   tab.store(:local, "prizes", `{"prizes":["bird","harp","crown","moon","egg","ring","water"]}`)
   win(tab, book.tale(1))
   expect tally(tab) == ["7/7"] and tab.has_text(css(".prompt"), "Two perfect failures.")
+}
+
+test "the last of the seven has no next tale, and isn't hailed if it's won first" {
+  tab = open_tab("/")
+  press(tab, ["Tales", "The Water of Life"])
+  win_the_water(tab)
+  expect tab.has_text(css(".prompt"), "Two perfect failures.")
+  expect buttons(tab) == ["Choose a tale", "Tell it again"]
+}
+
+test "whichever is the seventh prize to be won is hailed, and Next tale goes on in order" {
+  tab = with_older_list(["bird", "crown", "moon", "egg", "ring", "water"])
+  win_the_stone(tab)
+  expect tab.has_text(css(".prompt"), "That’s all seven prizes.")
+  tab.click("Next tale")
+  expect title(tab) == "Tale 3: A Sympathetic Ear"
 }
