@@ -1,5 +1,6 @@
 import widgets/toasts
 import ./bookmarks
+import ./narrator
 import ./progress
 import ./show
 import ./stage/theater { Theater }
@@ -23,7 +24,7 @@ view Page() {
     <div class="playhouse">
       <Theater/>
       <Cast/>
-      <p id="narration" class="narration paper" role="status">{show.narration}</p>
+      <p id="narration" class="narration paper" role="status">{narrator.line}</p>
     </div>
     <div class="cards">
       <Habits/>

@@ -10,7 +10,6 @@ import ./rules/performance { FailuresKept, Performance }
 import ./rules/tale { Tale, TaleId }
 import ./rules/tales { tales }
 import ./rules/things { Elder, Item }
-import ./words/story
 
 // The stops are numbered from 0. Home comes before them, and the prize comes after.
 pub const home = -1
@@ -77,17 +76,6 @@ pub live elders_at_home: List<Elder> = match (@phase, @telling.elder) {
   else => []
 }
 
-// The story so far, a sentence or two at a time.
-pub live lines: List<Text> =
-  [@tale.opening] + story.tell_moves(@tale, @moves) + @beats.map(story.tell_beat)
-
-pub live narration: Text = match @phase {
-  :choosing if @moves.is_empty() or @moves.last() is some(:blunder(_)) =>
-    "{@telling.elder?.title else ""} set out, and came to {story.place_name(@road[0])}."
-  :curtain if @journey.ending is not :stopped(_) => story.tell_ending(@tale, @journey.ending)
-  else => @lines[@lines.size - 1]
-}
-
 fn tale_to_open() -> Tale {
   if address.linked() is some(number) { return repertoire.find(:fireside(number)) }
   if bookmarks.last_on() is some(last) {
@@ -135,38 +123,38 @@ pub fn open_tale(id: TaleId) {
   if id == @tale.id() and not @performance.is_finished() { return }
   @performance = reopened(repertoire.find(id))
   pause()
-  follow_the_action()
+  save_and_stop_peeking()
 }
 
 pub fn send_out() {
   @performance.send_out()
   @is_paused = false
-  follow_the_action()
+  save_and_stop_peeking()
 }
 
 pub fn send_as_before() {
   @performance.send_as_before()
-  follow_the_action()
+  save_and_stop_peeking()
 }
 
 pub fn play(move: Move) {
   @performance.play(move)
-  follow_the_action()
+  save_and_stop_peeking()
 }
 
 pub fn take_back() {
   @performance.take_back()
-  follow_the_action()
+  save_and_stop_peeking()
 }
 
 pub fn retell(failures_kept: FailuresKept) {
   @performance.retell(failures_kept)
-  follow_the_action()
+  save_and_stop_peeking()
 }
 
 pub fn retry_agnes() {
   @performance.retry_agnes()
-  follow_the_action()
+  save_and_stop_peeking()
 }
 
 pub fn look_at(stop: Int) {
@@ -183,30 +171,22 @@ pub fn toggle_pause() {
 
 pub fn next_beat() {
   @performance.next_beat()
-  follow_pip()
+  award_if_won()
+  save_and_stop_peeking()
 }
 
 pub fn skip_to_end() {
   @performance.skip_to_end()
-  follow_pip()
+  award_if_won()
+  save_and_stop_peeking()
 }
 
-fn follow_pip() {
+fn award_if_won() {
   if @performance.is_finished() { progress.award(@performance) }
-  follow_the_action()
 }
 
 // Every change that the player makes to the performance ends with this.
-fn follow_the_action() {
-  @peek = none
+fn save_and_stop_peeking() {
   bookmarks.keep(@performance)
-}
-
-task walk_the_youngest {
-  run while @phase is :watching(_) and not @is_paused
-  restart on @phase
-
-  // Longer lines get more time to be read.
-  await sleep(1200ms + 22ms * @narration.size)
-  next_beat()
+  @peek = none
 }

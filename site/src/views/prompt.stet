@@ -3,6 +3,7 @@ import browser
 import ../art/prizes { PrizeArt }
 import ../art/props { ItemArt }
 import ../art/shapes { At, star }
+import ../narrator
 import ../progress
 import ../rules/elders { Move }
 import ../rules/tales { tales }
@@ -157,8 +158,8 @@ view Watching() {
     <button on.click={show.skip_to_end()}>"Skip to the end"</button>
   </div>
   <ol class="walk" aria-label="Pip’s latest steps">
-    for i in max(show.lines.size - min(show.beats.size, 4), 0)..show.lines.size {
-      <li>{show.lines[i]}</li>
+    for i in max(narrator.lines.size - min(show.beats.size, 4), 0)..narrator.lines.size {
+      <li>{narrator.lines[i]}</li>
     }
   </ol>
 }
