@@ -1,15 +1,9 @@
 // Where each tale was left, which outlasts a change of tale and a reload.
-import ./progress
 import ./repertoire
 import ./rules/bookmark
 import ./rules/performance { Performance }
 import ./rules/tale { Tale, TaleId }
-
-// Each tale has a key of its own, so another tab's save or a damaged text can't cost the others.
-pub const key_prefix = "telling/"
-const last_on_key = "last-on"
-
-fn key_of(id: TaleId) -> Text { "{key_prefix}{id.name()}" }
+import ./storage_keys { last_on_key, older_list_key, telling_key, win_key }
 
 // A telling that the browser wouldn't save, and what it had saved for that tale at the time.
 data Unsaved { text: Text, in_place_of: Text? }
@@ -18,7 +12,7 @@ var unsaved = Map<TaleId, Unsaved>()
 
 // This is looked up each time, since another tab may have played on.
 fn text_left_in(id: TaleId) -> Text? {
-  saved = Storage.get(:local, key_of(id))
+  saved = Storage.get(:local, telling_key(id))
   if @unsaved.get(id) is some(newer) and newer.in_place_of == saved { newer.text } else { saved }
 }
 
@@ -44,21 +38,21 @@ pub fn was_last_here(id: TaleId) -> Bool { Storage.get(:session, last_on_key) ==
 
 pub fn keep(performance: Performance) {
   // It never writes to the list of prizes, to a win, or over another tale's telling.
-  claim before Storage.set(_, key, _) { key != progress.prizes_key }
+  claim before Storage.set(_, key, _) { key != older_list_key }
   claim before Storage.set(_, key, _) {
-    every won: TaleId { key != progress.key_of_win(won) }
+    every won: TaleId { key != win_key(won) }
   }
 
   claim before Storage.set(_, key, _) {
-    every other: TaleId { other == performance.tale.id() or key != key_of(other) }
+    every other: TaleId { other == performance.tale.id() or key != telling_key(other) }
   }
 
   id = performance.tale.id()
   text = bookmark.to_text(performance)
-  if Storage.set(:local, key_of(id), text) {
+  if Storage.set(:local, telling_key(id), text) {
     _ = @unsaved.swap_remove(id)
   } else {
-    @unsaved[id] = Unsaved { text, in_place_of: Storage.get(:local, key_of(id)) }
+    @unsaved[id] = Unsaved { text, in_place_of: Storage.get(:local, telling_key(id)) }
   }
 
   mark_last_on(id)

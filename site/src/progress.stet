@@ -2,29 +2,22 @@
 import json { Json }
 import storage
 import widgets/toasts
-import ./bookmarks
 import ./repertoire
 import ./rules/numbers
 import ./rules/performance { Performance }
 import ./rules/tale { Prize, TaleId }
 import ./rules/tales { tales }
-
-// Each win has a key of its own, so no other save can cost it, even one at the same moment.
-const win_prefix = "won/"
-
-pub fn key_of_win(id: TaleId) -> Text { "{win_prefix}{id.name()}" }
+import ./storage_keys { older_list_key, telling_prefix, win_key, win_prefix }
 
 // Older saves have their prizes in one list, which still counts, but is never written.
 data Shelf { prizes: List<Prize> = [] }
 Shelf is Json
 
-pub const prizes_key = "prizes"
-
-live shelf = storage.slot(prizes_key, Shelf {})
+live shelf = storage.slot(older_list_key, Shelf {})
 
 fn is_shelved(id: TaleId) -> Bool { id is :classic(prize) and @shelf.value.prizes.has(prize) }
 
-fn has_own_key(id: TaleId) -> Bool { Storage.get(:local, key_of_win(id)) is not none }
+fn has_own_key(id: TaleId) -> Bool { Storage.get(:local, win_key(id)) is not none }
 
 fn read_wins() -> List<TaleId> { repertoire.ids().filter(id => has_own_key(id)) }
 
@@ -67,13 +60,13 @@ fn save_win(won_in: Performance) -> Bool {
 
   // It saves just this win, and never takes one away, or writes over the list or a telling.
   claim before Storage.set(_, key, text) {
-    text is not none and key != prizes_key and not key.starts_with(bookmarks.key_prefix)
+    text is not none and key != older_list_key and not key.starts_with(telling_prefix)
   }
 
   claim before Storage.set(_, key, _) {
-    every other: TaleId { (key == key_of_win(other)) == (other == won_in.tale.id()) }
+    every other: TaleId { (key == win_key(other)) == (other == won_in.tale.id()) }
   }
 
   id = won_in.tale.id()
-  is_shelved(id) or has_own_key(id) or Storage.set(:local, key_of_win(id), "won")
+  is_shelved(id) or has_own_key(id) or Storage.set(:local, win_key(id), "won")
 }

@@ -6,6 +6,7 @@ import ../progress
 import ../rules/tale { TaleId }
 import ../rules/tales { tales }
 import ../show
+import ../storage_keys { telling_prefix }
 import ../words/names { capital }
 import ./fireside { Fireside }
 
@@ -20,7 +21,7 @@ pub view Playbill(on.choose: TaleId) {
   // Nothing is played in this tab while the list is open, but it may be in another.
   var half_told = bookmarks.half_told()
   live other_tabs =
-    storage.watch(bookmarks.key_prefix, on.outside_change: @half_told = bookmarks.half_told())
+    storage.watch(telling_prefix, on.outside_change: @half_told = bookmarks.half_told())
 
   <ol>
     for index, tale in tales key index {
