@@ -2,7 +2,6 @@
 import router
 import widgets/toasts
 import ./rules/numbers { Number }
-import ./show
 
 // What the address asked for as the page opened. After that, the address follows the stage.
 var asked_for = router.query("fireside")
@@ -15,13 +14,16 @@ task refuse_a_bad_link {
   }
 }
 
-// A change of tale adds nothing to the history, so Back leaves the page as it always has.
-task name_the_tale {
-  restart on show.tale.number, router.url
+// Keeps the number of the tale that's on in the address, if it has one. A change of tale adds
+// nothing to the history, so Back leaves the page.
+pub helper naming(on_stage: Number?) {
+  task name_the_tale {
+    restart on on_stage, router.url
 
-  if show.tale.number is some(number) {
-    if not router.url.ends_with("?fireside={number}") { router.replace("/?fireside={number}") }
-  } else if router.query("fireside") is not none {
-    router.replace("/")
+    if on_stage is some(number) {
+      if not router.url.ends_with("?fireside={number}") { router.replace("/?fireside={number}") }
+    } else if router.query("fireside") is not none {
+      router.replace("/")
+    }
   }
 }

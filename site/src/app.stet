@@ -1,4 +1,7 @@
 import widgets/toasts
+import ./address
+import ./arrival
+import ./back_and_forward
 import ./bookmarks
 import ./narrator
 import ./progress
@@ -12,7 +15,10 @@ import ./views/road { Road }
 
 // Nothing is saved but by `save_win`, whose callers have to prove that the tale was won, and by
 // `keep` and `mark_last_on`, which are proved never to write over a win.
-claim never uses Storage.set except [progress.save_win, bookmarks.keep, bookmarks.mark_last_on]
+claim never uses Storage.set except [progress.save_win, bookmarks.keep, arrival.mark_last_on]
+
+live address_bar = address.naming(show.tale.number)
+live history = back_and_forward.watch(on.leave: show.pause(), on.come_back: show.come_back())
 
 view Page() {
   <main class="light">

@@ -3,7 +3,7 @@ import ./repertoire
 import ./rules/bookmark
 import ./rules/performance { Performance }
 import ./rules/tale { Tale, TaleId }
-import ./storage_keys { last_on_key, older_list_key, telling_key, win_key }
+import ./storage_keys { older_list_key, telling_key, win_key }
 
 // A telling that the browser wouldn't save, and what it had saved for that tale at the time.
 data Unsaved { text: Text, in_place_of: Text? }
@@ -22,19 +22,14 @@ pub fn left_in(tale: Tale) -> Performance? {
   bookmark.from_text(tale, try text_left_in(tale.id()))
 }
 
+// What a tale opens with: its latest telling, unless that was finished.
+pub fn reopen(tale: Tale) -> Performance { bookmark.reopen(tale, left_in(tale)) }
+
 // The tales that are half told, in order. A fireside tale is only made up if it has been opened.
 pub fn half_told() -> List<Tale> {
   opened = repertoire.ids().filter(id => text_left_in(id) is not none).map(repertoire.find)
   opened.filter(tale => left_in(tale) is some(left) and left.is_half_told())
 }
-
-// A tab goes by its own last tale, so that a reload doesn't put it in another tab's.
-pub fn last_on() -> Tale? {
-  name = Storage.get(:session, last_on_key) else try Storage.get(:local, last_on_key)
-  repertoire.find(try repertoire.named(name))
-}
-
-pub fn was_last_here(id: TaleId) -> Bool { Storage.get(:session, last_on_key) == some(id.name()) }
 
 pub fn keep(performance: Performance) {
   // It never writes to the list of prizes, to a win, or over another tale's telling.
@@ -54,14 +49,4 @@ pub fn keep(performance: Performance) {
   } else {
     @unsaved[id] = Unsaved { text, in_place_of: Storage.get(:local, telling_key(id)) }
   }
-
-  mark_last_on(id)
-}
-
-pub fn mark_last_on(id: TaleId) {
-  // It writes over no telling and no win.
-  claim before Storage.set(_, key, _) { key == last_on_key }
-
-  _ = Storage.set(:session, last_on_key, id.name())
-  _ = Storage.set(:local, last_on_key, id.name())
 }

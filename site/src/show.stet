@@ -1,20 +1,19 @@
 // The performance that's on, and where the player is looking.
-import ./address
+import ./arrival
 import ./bookmarks
 import ./progress
 import ./repertoire
-import ./rules/bookmark
 import ./rules/elders { Move }
 import ./rules/numbers
 import ./rules/performance { FailuresKept, Performance }
-import ./rules/tale { Tale, TaleId }
+import ./rules/tale { TaleId }
 import ./rules/tales { tales }
 import ./rules/things { Elder, Item }
 
 // The stops are numbered from 0. Home comes before them, and the prize comes after.
 pub const home = -1
 
-var performance = reopened(tale_to_open())
+var performance = bookmarks.reopen(arrival.tale_to_open())
 
 // A walk that was under way comes back paused.
 pub var is_paused = true
@@ -76,52 +75,20 @@ pub live elders_at_home: List<Elder> = match (@phase, @telling.elder) {
   else => []
 }
 
-fn tale_to_open() -> Tale {
-  if address.linked() is some(number) { return repertoire.find(:fireside(number)) }
-  if bookmarks.last_on() is some(last) {
-    // A fireside tale is opened even if it was finished, and then starts afresh.
-    if last.number is not none or bookmarks.left_in(last)?.is_finished() != some(true) {
-      return last
-    }
-  }
-
-  tales[progress.first_unwon() else 0]
-}
-
-// Following a link makes its tale the last on, just as picking it does. A reload of that address
-// doesn't.
-task remember_the_link {
-  if address.linked() is not none and not bookmarks.was_last_here(@tale.id()) {
-    bookmarks.mark_last_on(@tale.id())
-  }
-}
-
-// Back or Forward can bring this page back without reloading it, after its tale has been played on
-// in another.
-task notice_coming_back {
-  loop {
-    await Window.wait_for(["pagehide"])
-    pause()
-    await Window.wait_for(["pageshow"])
-    come_back()
-  }
-}
-
-fn come_back() {
+// Takes up the latest telling of the tale that's on, which another page may have played since.
+pub fn come_back() {
   claim bookmarks.keep never called and progress.award never called
 
-  @performance = reopened(@tale)
+  @performance = bookmarks.reopen(@tale)
   @peek = none
-  bookmarks.mark_last_on(@tale.id())
+  arrival.mark_last_on(@tale.id())
 }
-
-fn reopened(wanted: Tale) -> Performance { bookmark.reopen(wanted, bookmarks.left_in(wanted)) }
 
 pub fn open_tale(id: TaleId) {
   claim progress.award never called
 
   if id == @tale.id() and not @performance.is_finished() { return }
-  @performance = reopened(repertoire.find(id))
+  @performance = bookmarks.reopen(repertoire.find(id))
   pause()
   save_and_stop_peeking()
 }
@@ -188,5 +155,6 @@ fn award_if_won() {
 // Every change that the player makes to the performance ends with this.
 fn save_and_stop_peeking() {
   bookmarks.keep(@performance)
+  arrival.mark_last_on(@tale.id())
   @peek = none
 }
