@@ -45,7 +45,7 @@ view TaleTitle() {
   <p class="tale-title">
     if show.tale.number is some(number) {
       <span>"Fireside tale {number}: {show.tale.title}"</span>
-      if progress.fireside_wins.has(number) { " " <span class="badge">"won"</span> }
+      if progress.wins.has(show.tale.id()) { " " <span class="badge">"won"</span> }
     } else if show.tale_index is some(index) {
       "Tale {index + 1}: {show.tale.title}"
     }

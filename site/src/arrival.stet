@@ -16,7 +16,7 @@ pub fn tale_to_open() -> Tale {
     }
   }
 
-  tales[progress.first_unwon() else 0]
+  tales.first_where(tale => not progress.wins.has(tale.id())) else tales[0]
 }
 
 // A tab goes by its own last tale, so that a reload doesn't put it in another tab's.

@@ -9,20 +9,25 @@ import ./rules/tale { Prize, TaleId }
 import ./rules/tales { tales }
 import ./storage_keys { older_list_key, telling_prefix, win_key, win_prefix }
 
-// Older saves have their prizes in one list, which still counts, but is never written.
-data Shelf { prizes: List<Prize> = [] }
-Shelf is Json
+// Older versions of the page saved their prizes in one list, which still counts, but is never
+// written.
+data OlderList { prizes: List<Prize> = [] }
+OlderList is Json
 
-live shelf = storage.slot(older_list_key, Shelf {})
+live older_list = storage.slot(older_list_key, OlderList {}, on.outside_change: read_again())
 
-fn is_shelved(id: TaleId) -> Bool { id is :classic(prize) and @shelf.value.prizes.has(prize) }
+// Only this has to know that a win may be saved in either of two places.
+fn is_saved(id: TaleId) -> Bool {
+  (id is :classic(prize) and @older_list.value.prizes.has(prize))
+    or Storage.get(:local, win_key(id)) is not none
+}
 
-fn has_own_key(id: TaleId) -> Bool { Storage.get(:local, win_key(id)) is not none }
-
-fn read_wins() -> List<TaleId> { repertoire.ids().filter(id => has_own_key(id)) }
+fn read_wins() -> List<TaleId> { repertoire.ids().filter(id => is_saved(id)) }
 
 var saved_wins = read_wins()
-live other_tabs = storage.watch(win_prefix, on.outside_change: @saved_wins = read_wins())
+live other_tabs = storage.watch(win_prefix, on.outside_change: read_again())
+
+fn read_again() { @saved_wins = read_wins() }
 
 type Finished = Performance where it.is_finished()
 
@@ -30,27 +35,28 @@ type Finished = Performance where it.is_finished()
 // later one.
 var unsaved_wins = List<Finished>()
 
-live wins = Set.of(@saved_wins + @unsaved_wins.map(won_in => won_in.tale.id()))
+// Every tale that's won, of either kind, however it's kept.
+pub live wins = Set.of(@saved_wins + @unsaved_wins.map(won_in => won_in.tale.id()))
 
-pub live tales_won = tales.count(tale => has_won(tale.prize))
-
-pub fn has_won(prize: Prize) -> Bool { is_shelved(:classic(prize)) or @wins.has(:classic(prize)) }
-
-pub fn first_unwon() -> Int? { tales.find_where(tale => not has_won(tale.prize)) }
+pub live won_of_the_seven = tales.count(tale => @wins.has(tale.id()))
 
 pub live fireside_wins = Set.of(numbers.all().filter(number => @wins.has(:fireside(number))))
-
-pub live has_won_any = @tales_won > 0 or @fireside_wins.size > 0
 
 pub fn award(won_in: Performance) {
   proved require won_in.is_finished()
 
-  is_saved = save_win(won_in)
-  @unsaved_wins = @unsaved_wins.filter(earlier => not save_win(earlier))
-  @saved_wins = read_wins()
-  if not is_saved {
+  was_saved = save_win(won_in)
+  save_earlier_wins()
+  read_again()
+  if not was_saved {
     @unsaved_wins.push(won_in)
     toasts.show("This win couldn’t be saved on this device.", kind: :error, duration: 0s)
+  }
+}
+
+fn save_earlier_wins() {
+  for earlier in replace(edit @unsaved_wins, []) {
+    if not save_win(earlier) { @unsaved_wins.push(earlier) }
   }
 }
 
@@ -68,5 +74,5 @@ fn save_win(won_in: Performance) -> Bool {
   }
 
   id = won_in.tale.id()
-  is_shelved(id) or has_own_key(id) or Storage.set(:local, win_key(id), "won")
+  is_saved(id) or Storage.set(:local, win_key(id), "won")
 }

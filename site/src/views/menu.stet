@@ -26,7 +26,9 @@ pub fn open(wanted: Leaflet) {
 pub view Menu() {
   <nav>
     <button aria-label="Tales" on.click={open(:playbill)}>
-      <Icon name={icons.book_open}/> "Tales" <small>"{progress.tales_won}/{tales.size}"</small>
+      <Icon name={icons.book_open}/>
+      "Tales"
+      <small>"{progress.won_of_the_seven}/{tales.size}"</small>
     </button>
     <button on.click={open(:rules)}><Icon name={icons.scroll_text}/> "Rules"</button>
     <button on.click={open(:hints)}><Icon name={icons.lightbulb}/> "Hint"</button>

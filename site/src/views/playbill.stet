@@ -25,7 +25,7 @@ pub view Playbill(on.choose: TaleId) {
 
   <ol>
     for index, tale in tales key index {
-      is_won = progress.has_won(tale.prize)
+      is_won = progress.wins.has(tale.id())
       is_half_told = @half_told.any(other => other.id() == tale.id())
       <li>
         <button

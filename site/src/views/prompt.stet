@@ -39,7 +39,7 @@ view Prologue() {
     <h2>{show.tale.title}</h2>
 
     // Someone who follows a link to a fireside tale may never have seen the first tale.
-    if show.tale.number is not none and not progress.has_won_any {
+    if show.tale.number is not none and progress.wins.is_empty() {
       <p>{explanation}</p>
     } else {
       <p>
@@ -171,7 +171,7 @@ view Curtain() {
 view HappyEnding() {
   <h2>"Happily ever after"</h2>
   <div class="fates"><PrizePortrait/></div>
-  if show.tale.number is none and progress.tales_won == tales.size {
+  if show.tale.number is none and progress.won_of_the_seven == tales.size {
     <p>"That’s all seven prizes. Pip is the toast of the kingdom, and only you two know why."</p>
   } else {
     <p>"Two perfect failures. Pip has no idea, and will get all the credit."</p>
