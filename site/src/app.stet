@@ -5,6 +5,7 @@ import ./back_and_forward
 import ./bookmarks
 import ./narrator
 import ./progress
+import ./repertoire
 import ./show
 import ./stage/theater { Theater }
 import ./views/cast { Cast }
@@ -43,11 +44,12 @@ view Page() {
 
 view TaleTitle() {
   <p class="tale-title">
-    if show.tale.number is some(number) {
-      <span>"Fireside tale {number}: {show.tale.title}"</span>
-      if progress.wins.has(show.tale.id()) { " " <span class="badge">"won"</span> }
-    } else if show.tale_index is some(index) {
-      "Tale {index + 1}: {show.tale.title}"
+    match show.tale.id() {
+      :classic(prize) => "Tale {repertoire.place_among_the_seven(prize) + 1}: {show.tale.title}"
+      :fireside(number) => {
+        <span>"Fireside tale {number}: {show.tale.title}"</span>
+        if progress.wins.has(show.tale.id()) { " " <span class="badge">"won"</span> }
+      }
     }
   </p>
 }

@@ -3,7 +3,6 @@ import json { Json }
 import storage
 import widgets/toasts
 import ./repertoire
-import ./rules/numbers
 import ./rules/performance { Performance }
 import ./rules/tale { Prize, TaleId }
 import ./rules/tales { tales }
@@ -39,8 +38,6 @@ var unsaved_wins = List<Finished>()
 pub live wins = Set.of(@saved_wins + @unsaved_wins.map(won_in => won_in.tale.id()))
 
 pub live won_of_the_seven = tales.count(tale => @wins.has(tale.id()))
-
-pub live fireside_wins = Set.of(numbers.all().filter(number => @wins.has(:fireside(number))))
 
 pub fn award(won_in: Performance) {
   proved require won_in.is_finished()

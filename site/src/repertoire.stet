@@ -1,6 +1,7 @@
 // Every tale that can be put on: the seven, and the fireside tales.
 import ./fireside/book
 import ./rules/numbers
+import ./rules/offers
 import ./rules/tale { Prize, Tale, TaleId }
 import ./rules/tales { tales }
 
@@ -10,9 +11,21 @@ pub fn ids() -> List<TaleId> {
 
 pub fn find(id: TaleId) -> Tale {
   match id {
-    :classic(prize) =>
-      tales.first_where(tale => tale.prize == prize) else panic("each prize has its tale")
+    :classic(prize) => tales[place_among_the_seven(prize)]
     :fireside(number) => book.tale(number)
+  }
+}
+
+// The first is at 0.
+pub fn place_among_the_seven(prize: Prize) -> Int {
+  tales.find_where(tale => tale.prize == prize) else panic("each prize has its tale")
+}
+
+// What "Next tale" opens. The seven go in order, whether or not they're won.
+pub fn next_after(id: TaleId, won: Set<TaleId>) -> TaleId? {
+  match id {
+    :classic(prize) => tales.get(place_among_the_seven(prize) + 1)?.id()
+    :fireside(number) => :fireside(try offers.next_unwon(number, won))
   }
 }
 

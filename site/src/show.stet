@@ -4,10 +4,8 @@ import ./bookmarks
 import ./progress
 import ./repertoire
 import ./rules/elders { Move }
-import ./rules/numbers
 import ./rules/performance { FailuresKept, Performance }
 import ./rules/tale { TaleId }
-import ./rules/tales { tales }
 import ./rules/things { Elder, Item }
 
 // The stops are numbered from 0. Home comes before them, and the prize comes after.
@@ -22,16 +20,6 @@ pub var is_paused = true
 var peek: Int? = none
 
 pub live tale = @performance.tale
-
-// Its place among the seven, if it's one of them.
-pub live tale_index = tales.find_where(listed => listed.id() == @tale.id())
-
-pub live next_tale: TaleId? = match (@tale.number, @tale_index) {
-  (some(number), _) =>
-    numbers.next_unwon(number, progress.fireside_wins).map(it => TaleId.fireside(it))
-  (none, some(index)) => tales.get(index + 1)?.id()
-  (none, none) => panic("only the listed tales are opened")
-}
 
 pub live moves = @performance.moves
 pub live phase = @performance.phase

@@ -1,4 +1,4 @@
-// How the fireside tales are numbered, and which number comes next.
+// How the fireside tales are numbered.
 
 pub const per_length = 300
 
@@ -27,60 +27,4 @@ pub fn length_of(number: Number) -> Length {
 
   if number <= Length.short.last { return :short }
   if number <= Length.middling.last { :middling } else { :long }
-}
-
-pub fn Length.count_won(self, won: Set<Number>) -> Int {
-  claim result == range_list(@first, @last + 1).count(number => won.has(number))
-
-  var count = 0
-  for number in @first..=@last {
-    if won.has(number) { count += 1 }
-  }
-
-  count
-}
-
-spec fn are_all_won(from: Int, to: Int, won: Set<Number>) -> Bool {
-  every number: Number { not (from <= number <= to) or won.has(number) }
-}
-
-// The number that a length's button opens.
-pub fn Length.to_open(self, won: Set<Number>) -> Number {
-  claim @first <= result <= @last and are_all_won(@first, result - 1, won)
-  claim if are_all_won(@first, @last, won) { result == @first } else { not won.has(result) }
-
-  lowest_unwon(@first, @last, won) else @first
-}
-
-// The next of the same length that isn't won, wrapping round.
-pub fn next_unwon(after: Number, won: Set<Number>) -> Number? {
-  spec own = length_of(after)
-  claim (result is none)
-    == (are_all_won(own.first, after - 1, won) and are_all_won(after + 1, own.last, won))
-  claim if result is some(next) {
-    own.first <= next <= own.last and next != after and not won.has(next)
-  }
-
-  // None is skipped on the way.
-  claim if result is some(next) {
-    if next > after {
-      are_all_won(after + 1, next - 1, won)
-    } else {
-      are_all_won(after + 1, own.last, won) and are_all_won(own.first, next - 1, won)
-    }
-  }
-
-  length = length_of(after)
-  if lowest_unwon(after + 1, length.last, won) is some(later) { return later }
-  lowest_unwon(length.first, after - 1, won)
-}
-
-fn lowest_unwon(from: Int, to: Int, won: Set<Number>) -> Number? {
-  require from >= 1 and to <= 900
-
-  for number in from..=to {
-    if not won.has(number) { return number }
-  }
-
-  none
 }

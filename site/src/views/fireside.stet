@@ -1,6 +1,7 @@
 // The fireside part of the list of tales.
 import ../progress
 import ../rules/numbers { Length, Number, per_length }
+import ../rules/offers
 import ../rules/tale { Tale }
 import ../show
 
@@ -15,12 +16,12 @@ pub view Fireside(half_told: [Tale], on.choose: Number) {
           class="plain"
           aria-label={length.title}
           aria-describedby="won-{length.name}"
-          on.click={on.choose(length.to_open(progress.fireside_wins))}
+          on.click={on.choose(offers.to_open(length, progress.wins))}
         >
           <b>{length.title}</b>
           <small>"{length.stops} stops"</small>
           <small id="won-{length.name}">
-            <span class="count">"{length.count_won(progress.fireside_wins)} of {per_length}"</span>
+            <span class="count">"{offers.count_won(length, progress.wins)} of {per_length}"</span>
             " won"
           </small>
         </button>

@@ -5,6 +5,7 @@ import ../art/props { ItemArt }
 import ../art/shapes { At, star }
 import ../narrator
 import ../progress
+import ../repertoire
 import ../rules/elders { Move }
 import ../rules/tales { tales }
 import ../rules/things { Elder }
@@ -32,7 +33,7 @@ view Prologue() {
     "Walk Agnes and then Bruno down the road, and choose where and how each comes to grief. "
       + "Leave just the right mess, and Pip will blunder through it to {prize} and rescue you both."
 
-  if show.tale_index == some(0) {
+  if show.tale.id() == tales[0].id() {
     <h2>"The first two always fail"</h2>
     <p>"That’s your job. {explanation}"</p>
   } else {
@@ -177,7 +178,7 @@ view HappyEnding() {
     <p>"Two perfect failures. Pip has no idea, and will get all the credit."</p>
   }
   <div class="buttons">
-    if show.next_tale is some(next) {
+    if repertoire.next_after(show.tale.id(), progress.wins) is some(next) {
       <button class="primary" on.click={show.open_tale(next)}>"Next tale"</button>
     } else {
       <button class="primary" on.click={menu.open(:playbill)}>"Choose a tale"</button>
