@@ -4,7 +4,6 @@ import ./bookmarks
 import ./progress
 import ./repertoire
 import ./rules/elders { Move }
-import ./rules/performance { FailuresKept, Performance }
 import ./rules/tale { TaleId }
 import ./rules/things { Elder, Item }
 
@@ -102,13 +101,18 @@ pub fn take_back() {
   save_and_stop_peeking()
 }
 
-pub fn retell(failures_kept: FailuresKept) {
-  @performance.retell(failures_kept)
+pub fn tell_again() {
+  @performance.retell_from(:agnes)
   save_and_stop_peeking()
 }
 
 pub fn retry_agnes() {
   @performance.retry_agnes()
+  save_and_stop_peeking()
+}
+
+pub fn retry_bruno() {
+  @performance.retell_from(:bruno)
   save_and_stop_peeking()
 }
 

@@ -4,7 +4,7 @@ import ./elders { Move }
 import ./scene { Scene }
 import ./tale { Tale }
 import ./tales { tales }
-import ./things { Elder, Item, Thing, plain }
+import ./things { Item, Thing, plain }
 import ./youngest { Beat }
 
 // Agnes's failure comes first, and `left` is the road as the elders left it. Stops count from 0.

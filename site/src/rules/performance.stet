@@ -11,9 +11,6 @@ import ./youngest { Beat, Journey }
 pub type Phase = prologue | choosing | enchanted | watching(beat: Int) | curtain
 pub Phase is Json
 
-// A retelling starts from Agnes's turn or from Bruno's.
-pub type FailuresKept = Int where 0 <= it <= 1
-
 pub type Performance {
   pub readonly tale: Tale,
   pub readonly moves: List<Move>,
@@ -362,13 +359,14 @@ pub fn Performance.take_back(edit self) {
   _ = @moves.pop()
 }
 
-// Goes back to where an elder sets out, keeping this many failures.
-pub fn Performance.retell(edit self, failures_kept: FailuresKept) {
+// Goes back to where this elder sets out. For Bruno, that keeps Agnes's failure.
+pub fn Performance.retell_from(edit self, elder: Elder) {
   claim @phase == :choosing and is_start_of(@moves, old @moves)
-  claim failures_in(@moves) == min(failures_kept, failures_in(old @moves))
+  claim failures_in(@moves) == if elder == :agnes { 0 } else { min(1, failures_in(old @moves)) }
   claim @moves.last() is none | some(:blunder(_))
   claim @remembered is none
 
+  failures_kept = if elder == :agnes { 0 } else { 1 }
   @phase = :choosing
   @remembered = none
   while @moves.count(move => move is :blunder(_)) > failures_kept

@@ -14,9 +14,9 @@ test "a move is ignored before Agnes is sent out, or if it isn't allowed" {
 test "a retelling goes back past the pocketing and walking that led to a failure" {
   var performance = after(tales[4], tales[4].answer)
   expect performance.phase == :watching(0)
-  performance.retell(1)
+  performance.retell_from(:bruno)
   expect performance.moves == tales[4].answer[..6] and performance.telling().elder == some(:bruno)
-  performance.retell(0)
+  performance.retell_from(:agnes)
   expect performance.moves.is_empty() and performance.phase == :choosing
 }
 
@@ -25,7 +25,7 @@ type Press =
   | send_as_before
   | play(pick: u8)
   | take_back
-  | retell(FailuresKept)
+  | retell_from(Elder)
   | retry_agnes
   | next_beat
   | skip_to_end
@@ -43,7 +43,7 @@ test "whatever is pressed, the moves can be played again from the start" (presse
         performance.play(choices[Int(pick) % choices.size])
       }
       :take_back => performance.take_back()
-      :retell(failures_kept) => performance.retell(failures_kept)
+      :retell_from(elder) => performance.retell_from(elder)
       :retry_agnes => performance.retry_agnes()
       :next_beat => performance.next_beat()
       :skip_to_end => performance.skip_to_end()

@@ -3,7 +3,7 @@ import json { Json }
 import ./elders { Move, Road, Telling }
 import ./numbers { Number }
 import ./scene { nothing_undone }
-import ./things { Elder, Item, Thing, plain }
+import ./things { Item, Thing, plain }
 import ./youngest { Habits, Journey, keeps_habits, set_out }
 
 pub table Prize | noun: Str {

@@ -6,11 +6,12 @@ import ../art/shapes { At, star }
 import ../narrator
 import ../progress
 import ../repertoire
-import ../rules/elders { Move }
+import ../rules/elders { Failure }
+import ../rules/tale { Tale }
 import ../rules/tales { tales }
 import ../rules/things { Elder }
 import ../show
-import ../words/names { a, an_item, capital, listed }
+import ../words/names { a }
 import ../words/story
 import ./menu
 
@@ -28,28 +29,30 @@ pub view Prompt() {
 }
 
 view Prologue() {
-  prize = show.tale.prize.noun
+  (heading, words) = opening_words(show.tale, not progress.wins.is_empty())
+
+  <h2>{heading}</h2>
+  <p>{words}</p>
+  <PrizePortrait/>
+  <button class="primary" on.click={show.send_out()}>"Send Agnes out"</button>
+}
+
+// The first tale explains the game. So does a fireside tale until something has been won, since
+// someone who follows a link to one may never have seen the first.
+fn opening_words(tale: Tale, has_won_any: Bool) -> (Text, Text) {
+  prize = tale.prize.noun
   explanation =
     "Walk Agnes and then Bruno down the road, and choose where and how each comes to grief. "
       + "Leave just the right mess, and Pip will blunder through it to {prize} and rescue you both."
 
-  if show.tale.id() == tales[0].id() {
-    <h2>"The first two always fail"</h2>
-    <p>"That’s your job. {explanation}"</p>
-  } else {
-    <h2>{show.tale.title}</h2>
+  reminder =
+    "Pip is after {prize} this time. Read the habits and the road, and plan your two failures."
 
-    // Someone who follows a link to a fireside tale may never have seen the first tale.
-    if show.tale.number is not none and progress.wins.is_empty() {
-      <p>{explanation}</p>
-    } else {
-      <p>
-        "Pip is after {prize} this time. Read the habits and the road, and plan your two failures."
-      </p>
-    }
+  match tale.id() {
+    id if id == tales[0].id() => ("The first two always fail", "That’s your job. {explanation}")
+    :fireside(_) if not has_won_any => (tale.title, explanation)
+    else => (tale.title, reminder)
   }
-  <PrizePortrait/>
-  <button class="primary" on.click={show.send_out()}>"Send Agnes out"</button>
 }
 
 view Choices() {
@@ -76,21 +79,21 @@ view Choices() {
   </div>
   <h3 class="eyebrow">"Fail here, and become {a(scene.spell)}"</h3>
   <div class="failures">
-    for move in moves.filter(move => move is :blunder(_)) key story.command(move, scene) {
+    for move in moves key story.command(move, scene) {
+      :blunder(failure) = move else continue
       <button class="failure" aria-label={story.command(move, scene)} on.click={show.play(move)}>
-        <b>{kind_of(move)}</b>
+        <b>{kind_of(failure)}</b>
         <span>{story.command(move, scene)}</span>
       </button>
     }
   </div>
 }
 
-table kind_of(move: Move) -> Str {
-  :blunder(:offend)   => "Offend"
-  :blunder(:spend(_)) => "Spend"
-  :blunder(:smash)    => "Break"
-  :blunder(:drop(_))  => "Drop"
-  else                => ""
+table kind_of(failure: Failure) -> Str {
+  :offend   => "Offend"
+  :spend(_) => "Spend"
+  :smash    => "Break"
+  :drop(_)  => "Drop"
 }
 
 view TakeBack() {
@@ -183,7 +186,7 @@ view HappyEnding() {
     } else {
       <button class="primary" on.click={menu.open(:playbill)}>"Choose a tale"</button>
     }
-    <button on.click={show.retell(0)}>"Tell it again"</button>
+    <button on.click={show.tell_again()}>"Tell it again"</button>
   </div>
 }
 
@@ -203,9 +206,9 @@ view SadEnding() {
     }
   </div>
   <div class="buttons in-pairs">
-    <button class="primary" on.click={show.retell(0)}>"Tell it again"</button>
+    <button class="primary" on.click={show.tell_again()}>"Tell it again"</button>
     <button on.click={show.retry_agnes()}>"Retry only Agnes"</button>
-    <button on.click={show.retell(1)}>"Retry only Bruno"</button>
+    <button on.click={show.retry_bruno()}>"Retry only Bruno"</button>
     <button aria-label="Get a hint" on.click={menu.open(:hints)}>"Hint"</button>
   </div>
 }
