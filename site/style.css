@@ -27,9 +27,6 @@ body {
   color: var(--ink);
 }
 
-/* A page scrolls by whole pixels, which would leave a hair of these outside the window. */
-#stage, #narration { scroll-margin: 0.5px; }
-
 /* A card that's been cut out and laid on the table. */
 .paper {
   background: var(--paper);

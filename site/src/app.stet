@@ -6,6 +6,7 @@ import ./bookmarks
 import ./narrator
 import ./progress
 import ./repertoire
+import ./setting_out { Sight }
 import ./show
 import ./stage/theater { Theater }
 import ./views/cast { Cast }
@@ -31,7 +32,7 @@ view Page() {
     <div class="playhouse">
       <Theater/>
       <Cast/>
-      <p id="narration" class="narration paper" role="status">{narrator.line}</p>
+      <Narration/>
     </div>
     <div class="cards">
       <Habits/>
@@ -51,5 +52,16 @@ view TaleTitle() {
         if progress.wins.has(show.tale.id()) { " " <span class="badge">"won"</span> }
       }
     }
+  </p>
+}
+
+view Narration() {
+  <p
+    id={Sight.narration.name}
+    style.scroll-margin={Sight.narration.margin}
+    class="narration paper"
+    role="status"
+  >
+    {narrator.line}
   </p>
 }

@@ -2,6 +2,7 @@
 import icons { Icon }
 import ../art/proscenium { Proscenium, Sky }
 import ../art/shapes { Scissors }
+import ../setting_out { Sight }
 import ../show
 import ../words/story
 import ./confetti { Confetti }
@@ -29,7 +30,8 @@ pub view Theater() {
   <div class="theater">
     <Scissors/>
     <div
-      id="stage"
+      id={Sight.stage.name}
+      style.scroll-margin={Sight.stage.margin}
       class="stage look-{look_of(show.in_view)}"
       role="img"
       aria-label="The paper tree, turned to {describe(show.in_view)}"

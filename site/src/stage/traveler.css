@@ -1,8 +1,5 @@
 .puppet { position: absolute; bottom: 6.4cqw; left: 14cqw; width: 15cqw; overflow: visible; transform-origin: bottom; }
 
-/* When the page scrolls to a puppet, this leaves it room to bob. */
-.puppet { scroll-margin: 2cqw; }
-
 .walks { animation: step 0.32s ease-in-out infinite; }
 .skips { animation: step 0.4s ease-in-out 3; }
 .stoops { animation: stoop 1.4s ease-in-out; }

@@ -5,6 +5,7 @@ import ../art/siblings { ElderArt, Pip }
 import ../rules/habits { Act }
 import ../rules/things { Item }
 import ../rules/youngest { Event }
+import ../setting_out { Sight }
 import ../show
 import ./turning
 
@@ -43,7 +44,8 @@ fn pose_for(event: Event) -> Literal {
 
 view Puppet(name: Str, pose: Literal, children: view()) {
   <svg
-    id="traveler"
+    id={Sight.traveler.name}
+    style.scroll-margin={Sight.traveler.margin}
     class="puppet art {pose}"
     class.walks={turning.is_turning and pose == "waits"}
     viewBox="-60 -200 120 200"

@@ -1,5 +1,4 @@
 // The prompter's card, which always holds whatever the player can do next.
-import browser
 import ../art/prizes { PrizeArt }
 import ../art/props { ItemArt }
 import ../art/shapes { At, star }
@@ -10,6 +9,7 @@ import ../rules/elders { Failure }
 import ../rules/tale { Tale }
 import ../rules/tales { tales }
 import ../rules/things { Elder }
+import ../setting_out
 import ../show
 import ../words/names { a }
 import ../words/story
@@ -120,23 +120,8 @@ view Enchanted() {
     </div>
   } else {
     <p>"You’ve both done your worst. Now Pip sets out alone, and all you can do is watch."</p>
-    <button class="primary" autofocus on.click={send_pip_out()}>"Send Pip out"</button>
+    <button class="primary" autofocus on.click={setting_out.send_pip_out()}>"Send Pip out"</button>
   }
-}
-
-// On a phone this card is far below the stage, where the walk would play out of sight.
-action send_pip_out() {
-  skip if running
-
-  scrolled_to = window.scroll_y
-  show.send_out()
-  await next_draw()
-
-  // Pause has taken the focus, and may have scrolled the page to itself.
-  window.scroll_to(window.scroll_x, scrolled_to)
-
-  // Each scrolls no further than it must, so if they don't all fit, the later ones win.
-  for id in ["stage", "narration", "traveler"] { Window.scroll_into_view(id) }
 }
 
 view Portrait(children: view()) {
