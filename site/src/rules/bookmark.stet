@@ -27,7 +27,7 @@ pub fn from_text(tale: Tale, text: Str) -> Performance? {
 // What a tale opens with, given how it was left.
 pub fn reopen(tale: Tale, left: Performance?) -> Performance {
   // Whatever was saved, a tale never opens on a prize.
-  claim result.prize_won() is none
+  claim not result.is_finished()
 
   if left is some(unfinished) and not unfinished.is_finished() {
     unfinished

@@ -4,7 +4,7 @@ import json { Json }
 import ./elders { Move, Telling }
 import ./scene { Scene, nothing_undone }
 import ./tableau { Tableau, all_but }
-import ./tale { Prize, Tale, are_ordinary, failures_in }
+import ./tale { Tale, are_ordinary, failures_in }
 import ./things { Elder, plain }
 import ./youngest { Beat, Journey }
 
@@ -225,24 +225,17 @@ fn road_after(left_behind: [Scene], played: [Beat]) -> List<Scene> {
   scenes
 }
 
-// A prize is won when the curtain falls on a happy ending, and at no other time.
-pub fn Performance.prize_won(self) -> Prize? {
-  claim (result is not none) == (@phase == :curtain and @tale.is_won_by(@moves))
-  claim if result is some(prize) { prize == @tale.prize }
-
-  // So nobody has a prize for a tale in which they were shown an elder still under a spell.
-  claim if result is not none {
-    every elder: Elder { @tableau().rescued.has(elder) }
-  }
-
-  if @phase == :curtain and @journey().ending == :all_home { @tale.prize } else { none }
-}
-
-// Any other ending can still be retold, so only the happy one finishes a telling.
+// A tale is won when the curtain falls on a happy ending, and at no other time. Any other ending
+// can still be retold, so only that one finishes a telling.
 pub fn Performance.is_finished(self) -> Bool {
   claim result == (@phase == :curtain and @tale.is_won_by(@moves))
 
-  @prize_won() is not none
+  // So nobody has a prize for a tale in which they were shown an elder still under a spell.
+  claim if result {
+    every elder: Elder { @tableau().rescued.has(elder) }
+  }
+
+  @phase == :curtain and @journey().ending == :all_home
 }
 
 pub fn Performance.is_half_told(self) -> Bool { not @moves.is_empty() and not @is_finished() }
