@@ -30,7 +30,8 @@ pub fn Telling.new(take road: Road, take agnes: List<Item>, take bruno: List<Ite
   Telling { road, pack: agnes, brunos_pack: bruno }
 }
 
-// What has to be so for an elder at stop `at` to make each move.
+// What has to be so for an elder at stop `at` to make each move. None is ever stranded, since
+// there's always someone to offend.
 pub spec fn is_possible(move: Move, road: Road, at: Int, pack: [Item]) -> Bool {
   here = road.get(at) else return false
   match move {
@@ -46,8 +47,6 @@ pub spec fn is_possible(move: Move, road: Road, at: Int, pack: [Item]) -> Bool {
 
 // The elders are clever enough to slip past any folk, but the land stops them as it does anyone.
 pub fn Telling.allows(self, move: Move) -> Bool {
-  // An elder is never stranded, since there's always someone to offend.
-  claim if move == :blunder(:offend) { result == (@elder is not none) }
   claim result == (@elder is not none and is_possible(move, @road, @at, @pack))
 
   if @elder is none { return false }
@@ -123,14 +122,11 @@ pub fn Telling.play(edit self, move: Move) {
     @road == old @road and @pack == old @pack and @at == old @at + 1
   }
 
-  // What's pocketed has left the ground, what's dropped lies there, and what's spent is used up.
+  // What's pocketed has left the ground for the pack.
   claim if move is :pocket(item) {
     is_permutation(@road[@at].items + [item], (old @road)[@at].items)
       and @pack == old @pack + [item]
   }
-
-  claim if move is :blunder(:drop(item)) { @road[old @at].items.has(item) }
-  claim if move is :blunder(:spend(item)) { @road[old @at].used_up.has(item) }
 
   // Pocketing takes nothing else, and leaves the rest in order, since the newest thing matters.
   claim if move is :pocket(item) {
@@ -142,6 +138,7 @@ pub fn Telling.play(edit self, move: Move) {
       })
   }
 
+  // What's dropped lies there, what's spent is used up, and so on for each kind of failure.
   claim if move is :blunder(failure) and old @elder is some(failed) {
     is_aftermath(failure, failed, (old @road)[old @at], @road[old @at])
   }
