@@ -201,35 +201,18 @@ pub fn set_out(habits: Habits, road: [Scene], take basket: List<Item>) -> Journe
     last.at == road.size - 1 and last.event == :passes
   }
 
-  // No ending is called happy while an elder is in somebody's belly or keeping.
-  claim if result.ending == :all_home {
-    every beat in result.beats {
-      every item in beat.scene.used_up { item.elder is none }
-    }
-  }
-
-  // Nor is a prize said to have cost an elder unless it did.
-  claim if result.ending is :prize_without(gone) {
-    not gone.is_empty() and (every elder in gone { gone.count_of(elder) == 1 })
-  }
-
-  // An elder is rescued exactly when Pip has the prize, and no stop lists them as used up.
+  // An elder comes home exactly when Pip has the prize, unless they were spent by the other, or are
+  // eaten or given away by Pip.
   claim every elder: Elder {
     result.ending.rescued().has(elder)
       == (result.ending is not :stopped(_)
-        and (every beat in result.beats {
-          every item in beat.scene.used_up { item.elder != some(elder) }
-        }))
+        and not road.any(scene => lists(scene.used_up, elder))
+        and not result.beats.any(beat => does_away_with(beat.event, elder)))
   }
 
-  // The same, from the elders' side. Whoever was spent by the other, or is eaten or given away by
-  // Pip, never comes home, and the prize leaves out nobody else.
-  claim if result.ending is not :stopped(_) {
-    every elder: Elder {
-      result.ending.rescued().has(elder)
-        == not (road.any(scene => lists(scene.used_up, elder))
-          or result.beats.any(beat => does_away_with(beat.event, elder)))
-    }
+  // A prize at a price names somebody, and nobody twice.
+  claim if result.ending is :prize_without(gone) {
+    not gone.is_empty() and (every elder in gone { gone.count_of(elder) == 1 })
   }
 
   var beats = List<Beat>()
@@ -248,6 +231,9 @@ pub fn set_out(habits: Habits, road: [Scene], take basket: List<Item>) -> Journe
 
     invariant every i in 1..beats.size { leads_to(beats[i - 1], beats[i]) }
     invariant every stop in 0..at { keeps_habits(habits, beats.filter(beat => beat.at == stop)) }
+
+    // The code finds who is gone by what the stops list as used up, and the claim says it by what
+    // was done to them. This and the step below show that the two agree.
     invariant every elder: Elder {
       beats.any(beat => lists(beat.scene.used_up, elder))
         == (road[..at].any(left => lists(left.used_up, elder))
@@ -263,12 +249,6 @@ pub fn set_out(habits: Habits, road: [Scene], take basket: List<Item>) -> Journe
   gone = Elder.all.filter(elder => beats.any(beat => is_used_up(elder, beat.scene)))
   prove every elder: Elder {
     gone.has(elder) == beats.any(beat => lists(beat.scene.used_up, elder))
-  }
-
-  prove every beat in beats {
-    every item in beat.scene.used_up {
-      if item.elder is some(elder) { lists(beat.scene.used_up, elder) and gone.has(elder) }
-    }
   }
 
   Journey { beats, ending: if gone.is_empty() { :all_home } else { :prize_without(gone) } }
