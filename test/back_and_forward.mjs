@@ -61,6 +61,17 @@ test("a walk that was running comes back paused, and wins nothing", () => with_b
   assert.deepEqual(await tab.texts("nav small, .pace > :first-child"), ["0/7", "Play"])
 }))
 
+test("Back stays on a finished tale, afresh, where a reload goes on", () => with_browser(async open_tab => {
+  const tab = await open_tab("/")
+  await start_walk(tab, wolf)
+  await tab.press("Skip to the end")
+  await tab.visit("/?fireside=412")
+  await go(tab, -1)
+  assert.equal(await heading(tab), "The first two always fail")
+  await tab.reload()
+  assert.equal(await heading(tab), stone.title)
+}))
+
 test("a telling that couldn't be saved comes back too", () => with_browser(async open_tab => {
   const tab = await open_tab("/")
   await tab.run(() => { Storage.prototype.setItem = () => { throw new Error("full") } })
